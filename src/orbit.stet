@@ -1,0 +1,30 @@
+// A satellite on a fixed circle around the Earth.
+import math { tau }
+import vectors { Vec3, vec2 }
+import ./earth
+
+// The Earth's mass times the constant of gravitation, in km³/s².
+const gravity = 398_600.4418
+
+// Angles are in degrees.
+pub data Orbit {
+  altitude_km: F64,  // above the equator
+  inclination: F64,
+  node: F64,   // the right ascension at which it crosses the equator northward
+  phase: F64,  // how far past that crossing the satellite is at the epoch
+  epoch: Int,  // in seconds since 1970
+}
+
+pub fn Orbit.radius_km(self) -> F64 { earth.radius_km + @altitude_km }
+
+pub fn Orbit.period_seconds(self) -> F64 { tau * (@radius_km().powi(3) / gravity).sqrt() }
+
+// Returns where the satellite is, in the axes that turn with the Earth.
+pub fn Orbit.position_at(self, second: Int) -> Vec3<F64> {
+  along = @phase.to_radians() + tau * F64(second - @epoch) / @period_seconds()
+  tilt = @inclination.to_radians()
+  node_longitude = (@node - earth.turn_at(second)).to_radians()
+  over_equator = vec2(along.cos(), along.sin() * tilt.cos())
+    .rotate(vec2(node_longitude.cos(), node_longitude.sin()))
+  Vec3.of(over_equator, along.sin() * tilt.sin()).scale(@radius_km())
+}
