@@ -1,0 +1,80 @@
+fn measured(rows: Str) -> Skyline { parse("bearing,elevation\n{rows}") }
+
+fn complaint(text: Str) -> Text {
+  _ = parse(text) catch e { return "{e}" }
+  "accepted"
+}
+
+test "one reading gives a level skyline" {
+  expect measured("120,7.5").elevation_at(each(0.0, 119.9, 120.0, 359.9)) == 7.5
+}
+
+test "the skyline runs straight between readings, and across north" {
+  skyline = measured("20,30\n120,5\n340,10")
+  expect skyline.elevation_at(70.0) == 17.5
+  expect skyline.elevation_at(0.0) == 20.0
+  expect skyline.elevation_at(350.0) == 15.0
+}
+
+test "two readings at one bearing are a wall, whose edge blocks" {
+  skyline = measured("40,5\n40,30\n60,30\n60,5")
+  expect skyline.elevation_at(each(39.999, 60.001)) == 5.0
+  expect skyline.elevation_at(each(40.0, 50.0, 60.0)) == 30.0
+}
+
+test "north is both 0 and 360" {
+  skyline = measured(each("0,0\n360,36", "360,36\n0,0"))
+  expect skyline.elevation_at(90.0) == 9.0
+  expect skyline.elevation_at(each(0.0, 360.0)) == 36.0
+}
+
+test "a name lasts until the next reading" {
+  skyline = parse("bearing,elevation,name\n350, 20, Library\n10,20,\n")
+  expect skyline.name_at(each(350.0, 0.0, 9.0)) == "Library"
+  expect skyline.name_at(each(10.0, 180.0, 349.0)) is none
+}
+
+type Tenths = Int where 0 <= it < 3600
+type Height = Int where 0 <= it <= 90
+
+test "it doesn't matter where the survey starts" (
+  points: List<(Tenths, Height)>,
+  start: u8,
+  probe: Tenths,
+) {
+  var readings = points.sorted_by(point => point.0)
+  readings.dedup_by(point => point.0)
+  if readings.is_empty() { return }
+
+  rows = readings.map(((tenths, height)) => "{F64(tenths) / 10.0},{height}\n")
+  cut = Int(start) % rows.size
+  from_north = measured(rows.join(""))
+  from_elsewhere = measured(rows[cut..].join("") + rows[..cut].join(""))
+  bearing = F64(probe) / 10.0
+  expect from_elsewhere.elevation_at(bearing).is_near(from_north.elevation_at(bearing), 1e-6)
+  for (tenths, height) in readings {
+    expect from_elsewhere.elevation_at(F64(tenths) / 10.0).is_near(F64(height), 1e-6)
+  }
+}
+
+test "a bad survey is refused" {
+  expect complaint(each("", "bearing,elevation\n")) == "there are no readings"
+  expect measured("0,5\n160,5\n17,5\n180,5") fails Problem.not_clockwise(4)
+  expect measured("270,5\n180,5\n90,5") fails Problem.not_clockwise(4)
+  expect complaint("bearing,elevation\n{each("361", "-1")},5")
+    == "bearing: has to be from 0 to 360, on line 2"
+  expect complaint("bearing,elevation\n0,5\n10,{each("91", "-1")}")
+    == "elevation: has to be from 0 to 90, on line 3"
+  expect measured(each("NaN,5", "5,NaN", "5,inf", "north,5", "5,")) fails csv.RecordError { .. }
+}
+
+test "a damaged file is refused or gives a skyline all the way round" (
+  position: u8,
+  new_byte: u8?,
+) {
+  var bytes = copy "bearing,elevation,name\n350,5,\n10,5,\n10,30.5,\"Hall, east\"\n90,2,\n".bytes
+  at = Int(position) % bytes.size
+  if new_byte is some(byte) { bytes[at] = byte } else { bytes.truncate(at) }
+  skyline = parse(bytes.utf8_lossy()) catch _ { return }
+  for bearing in 0..=360 { expect 0.0 <= skyline.elevation_at(F64(bearing)) <= 90.0 }
+}
