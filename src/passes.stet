@@ -6,6 +6,9 @@
 // Seconds since 1970. The range has room for every year that a date can have.
 pub type Second = Int where -300_000_000_000 <= it <= 300_000_000_000
 
+// How many seconds a pass has to stay clear, without a break, to get a card.
+pub type Required = Int where it >= 1
+
 pub type Sight = below_horizon | blocked | clear
 
 // The seconds from `start` up to, but not including, `end`.
@@ -46,6 +49,91 @@ pub proof fn seconds_add_up(pass: Pass) {
   claim pass.clear_seconds() + pass.blocked_seconds() == pass.seconds()
 }
 
+// Returns the length of the longest unbroken clear stretch, or 0 if the whole pass is blocked.
+pub fn Pass.longest_clear(self) -> Int {
+  claim every stretch in @stretches {
+    if stretch.is_clear { stretch.seconds() <= result }
+  }
+
+  claim result == 0
+    or any stretch in @stretches { stretch.is_clear and stretch.seconds() == result }
+
+  var longest = 0
+  for stretch in @stretches {
+    if stretch.is_clear { longest = max(longest, stretch.seconds()) }
+  }
+
+  longest
+}
+
+pub fn Pass.is_usable(self, required: Required) -> Bool { @longest_clear() >= required }
+
+// Returns the passes that get cards.
+pub fn usable(passes: [Pass], required: Required) -> List<Pass> {
+  claim every pass in result { passes.has(pass) and pass.is_usable(required) }
+  claim every pass in passes {
+    if pass.is_usable(required) { result.has(pass) }
+  }
+
+  claim if is_in_order(passes) { is_in_order(result) }
+
+  passes.filter(pass => pass.is_usable(required))
+}
+
+// Whoever holds a card gets the required time with nothing in the way.
+pub proof fn usable_passes_stay_clear(
+  pass: Pass,
+  required: Required,
+  sight_at: pure fn(Int) -> Sight,
+) {
+  require is_faithful(pass, sight_at), pass.is_usable(required)
+  claim any start in pass.rise..pass.set {
+    start + required <= pass.set and stays_clear(start, required, sight_at)
+  }
+
+  longest = pass.longest_clear()
+  best = pass.stretches.first_where(stretch => stretch.is_clear and stretch.seconds() == longest)
+  if best is some(stretch) { prove stays_clear(stretch.start, required, sight_at) }
+}
+
+// A pass that stays clear for the required time, from any second, isn't turned down.
+pub proof fn clear_passes_are_usable(
+  pass: Pass,
+  required: Required,
+  start: Second,
+  sight_at: pure fn(Int) -> Sight,
+) {
+  require is_faithful(pass, sight_at), pass.rise <= start <= pass.set - required
+  require stays_clear(start, required, sight_at)
+  claim pass.is_usable(required)
+
+  // The stretch that holds `start` is clear, and can't end early, since the next one is blocked.
+  at = stretch_holding(pass, start, pass.stretches.size - 1)
+  stretch = pass.stretches[at]
+  prove sight_at(start) == :clear and stretch.is_clear
+  if at + 1 < pass.stretches.size { prove sight_at(pass.stretches[at + 1].start) == :blocked }
+  prove stretch.end >= start + required
+}
+
+spec fn stretch_holding(pass: Pass, second: Int, last: Int) -> Int {
+  require 0 <= last < pass.stretches.size, pass.rise <= second < pass.stretches[last].end
+  claim 0 <= result <= last and pass.stretches[result].start <= second < pass.stretches[result].end
+
+  if pass.stretches[last].start <= second { last } else { stretch_holding(pass, second, last - 1) }
+}
+
+pub spec fn stays_clear(start: Int, seconds: Int, sight_at: pure fn(Int) -> Sight) -> Bool {
+  every second: Second {
+    if start <= second < start + seconds { sight_at(second) == :clear }
+  }
+}
+
+pub spec fn is_in_order(passes: [Pass]) -> Bool {
+  every later in 0..passes.size {
+    every earlier in 0..later { passes[earlier].set <= passes[later].rise }
+  }
+}
+
 // The satellite is below the horizon just before the pass and just after it.
 pub spec fn is_whole(pass: Pass, sight_at: pure fn(Int) -> Sight) -> Bool {
   sight_at(pass.rise - 1) == :below_horizon and sight_at(pass.set) == :below_horizon
@@ -76,9 +164,7 @@ pub fn find(
   }
 
   // They're in time order, and don't overlap.
-  claim if succeeds {
-    every i in 1..result.size { result[i - 1].set <= result[i].rise }
-  }
+  claim if succeeds { is_in_order(result) }
 
   // None is lost, and none is from outside the search.
   claim if succeeds {
