@@ -1,0 +1,28 @@
+// Skies that the tests of several modules share.
+import ./earth
+import ./orbit
+import ./passes { Pass }
+import ./sky { Sky }
+import ./skyline
+
+// The station is at latitude 0 and longitude 0, and the satellite flies due east along the equator.
+// It's 500 km overhead at second 0, which is midnight in UTC.
+pub fn equatorial_sky(readings: Str) -> Sky {
+  Sky {
+    orbit: orbit.Orbit {
+      altitude_km: 500.0,
+      inclination: 0.0,
+      node: earth.turn_at(0),
+      phase: 0.0,
+      epoch: 0,
+    },
+    station: earth.Station(earth.Place { latitude: 0.0, longitude: 0.0 }, 0.0),
+    skyline: skyline.parse("bearing,elevation,name\n{readings}"),
+    declination: 0.0,
+  }
+}
+
+// Returns the pass that's under way at second 0.
+pub fn pass_at_zero(sky: Sky) -> Pass {
+  passes.find(0, 1, 1_000_000, second => sky.sight_at(second))[0]
+}
