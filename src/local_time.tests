@@ -1,0 +1,16 @@
+test "a time keeps its offset" {
+  text = each("2027-01-07T18:00:00+03:00", "1969-12-31T23:59:59-03:30", "2028-02-29T00:00:00+00:00")
+  expect ZonedTime.read(text)?.text() == text
+  expect ZonedTime.read("1970-01-01T03:00:05+03:00")?.second == 5
+}
+
+expect ZonedTime.read(each("2027-01-07T18:00:00", "2027-01-07T18:00:00.5Z", "tonight")) is none
+
+test "midnight is the local one" {
+  nairobi = Zone { offset: 180 }
+  midnight = 21 * 3600
+  expect nairobi.name() == "UTC+03:00"
+  expect nairobi.time_since(0, midnight - 1) == "23:59:59"
+  expect nairobi.time_since(0, midnight) == "00:00:00+1d"
+  expect "{nairobi.date(midnight)}" == "1970-01-02"
+}
