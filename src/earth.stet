@@ -32,6 +32,13 @@ pub fn turn_at(second: Int) -> F64 {
   (280.46061837 + 360.98564736629 * days).floor_mod(360.0)
 }
 
+// A hand can't aim finer than a degree. North is 0, and never 360.
+pub fn Look.whole_bearing(self) -> Int { nearest_whole(@bearing) % 360 }
+
+pub fn Look.whole_elevation(self) -> Int { nearest_whole(@elevation) }
+
+fn nearest_whole(angle: F64) -> Int { angle.round().to_int() else panic("an angle is finite") }
+
 // Returns the direction of a plumb line, upward.
 pub fn Place.up(self) -> Vec3<F64> {
   latitude = @latitude.to_radians()

@@ -28,6 +28,11 @@ test "bearings run clockwise from north" {
   }
 }
 
+test "angles are shown to the nearest degree" {
+  look = Look { bearing: 359.6, elevation: -0.03, range_km: 1.0 }
+  expect (look.whole_bearing(), look.whole_elevation()) == (0, 0)
+}
+
 test "the horizon is level" {
   station = station_at(0.0, 0.0)
   expect station.is_above_horizon(vec3(radius_km + 1.0, 2000.0, 0.0))

@@ -37,7 +37,7 @@ test "a pass is followed as far as the overrun, and no further" {
   expect found(".oooooo", 3, 4, overrun: 2) fails EndlessPass {}
 }
 
-test "a card takes the required time, without a break" {
+test "a card needs the required time, without a break" {
   passes = found("oo.ooo.oo#oo.####.#oooo#", 0, 24)
   expect spans(usable(passes, 3)) == [(3, 6), (18, 24)]
   expect spans(usable(passes, 1)) == [(0, 2), (3, 6), (7, 12), (18, 24)]

@@ -1,0 +1,80 @@
+// The command line.
+import cli
+import ./earth
+import ./local_time { ZonedTime }
+import ./orbit { Orbit }
+import ./schedule { Search }
+import ./sky { Sky }
+import ./skyline { Skyline }
+
+// Space begins at 100 km, and beyond 1.5 million km the Sun would pull a satellite away.
+type Altitude = F64 where 100.0 <= it <= 1_500_000.0, "has to be from 100 to 1500000 km"
+type Inclination = F64 where 0.0 <= it <= 180.0, "has to be from 0 to 180"
+type Angle = F64 where -360.0 <= it <= 360.0, "has to be from -360 to 360"
+type Latitude = F64 where -90.0 <= it <= 90.0, "has to be from -90 to 90"
+type EastOrWest = F64 where -180.0 <= it <= 180.0, "has to be from -180 to 180"
+type Height = F64 where -500.0 <= it <= 9000.0, "has to be from -500 to 9000 m"
+
+type WholeSeconds = Duration
+  where it >= 1s and it.micros() % 1_000_000 == 0, "has to be whole seconds, and at least 1s"
+
+// The starts of the years 1 and 9999. Dates go a year further each way, which leaves room for a
+// pass that overruns the search.
+const earliest_second = -62_135_596_800
+const latest_second = 253_370_764_800
+
+// Makes a pointing card for each pass of a satellite that clears your skyline. Angles are in
+// degrees.
+pub data Options {
+  altitude: Altitude,  // the orbit's height above the equator
+  inclination: Inclination,  // the orbit's tilt from the equator
+  node: Angle = 0.0,  // the right ascension of the orbit's ascending node
+  phase: Angle = 0.0,  // how far past that node the satellite is at the start
+  start: ZonedTime,  // as in 2027-01-07T18:00:00+03:00, whose offset the cards use
+  span: WholeSeconds = 24h,  // how long to search
+  latitude: Latitude,  // where you stand, with south negative
+  longitude: EastOrWest,  // where you stand, with west negative
+  height: Height = 0.0,  // your height above sea level
+  skyline: cli.File,  // a CSV file with the columns bearing, elevation and, if you like, name
+  declination: EastOrWest = 0.0,  // how far east of true north your compass points
+  min_clear: WholeSeconds = 2m,  // how long a pass has to stay clear, without a break
+}
+  where earliest_second <= start.second <= latest_second - span.seconds(),
+    "the search has to be within the years 1 to 9998"
+
+pub Options is cli.Cli {
+  altitude as "--altitude KM"
+  inclination as "--inclination DEGREES"
+  node as "--node DEGREES"
+  phase as "--phase DEGREES"
+  start as "--start TIME"
+  latitude as "--latitude DEGREES"
+  longitude as "--longitude DEGREES"
+  height as "--height METRES"
+  declination as "--declination DEGREES"
+}
+
+pub fn Options.search(self, take outline: Skyline) -> Search {
+  from = @start.second
+  place = earth.Place { latitude: @latitude, longitude: @longitude }
+  sky = Sky {
+    orbit: Orbit {
+      altitude_km: @altitude,
+      inclination: @inclination,
+      node: @node,
+      phase: @phase,
+      epoch: from,
+    },
+    station: earth.Station(place, @height / 1000.0),
+    skyline: outline,
+    declination: @declination,
+  }
+
+  Search {
+    sky,
+    zone: @start.zone,
+    from,
+    to: from + @span.seconds(),
+    required: @min_clear.seconds(),
+  }
+}
