@@ -1,0 +1,61 @@
+// A pass's pointing table: when to aim where, and what's in the way.
+import ./earth { Look }
+import ./local_time { Zone }
+import ./passes { Pass, Sight, Stretch }
+import ./sky { Sky }
+
+// A low orbit's pass gets a mark every minute. A longer pass gets fewer, so that they fit on a
+// card.
+const max_marks = 30
+const mark_minutes = [1, 2, 5, 10, 15, 30, 60, 120, 180, 360, 720]
+
+pub data Row { second: Int, look: Look, sight: Sight, note: Text }
+
+pub fn minutes_between_marks(pass_seconds: Int) -> Int {
+  needed = pass_seconds.ceil_div(60 * max_marks)
+  mark_minutes.first_where(minutes => minutes >= needed) else needed.round_up(24 * 60)
+}
+
+// Returns the seconds of the pass at which a watch shows a whole minute.
+pub fn marks(pass: Pass, zone: Zone) -> List<Int> {
+  step = 60 * minutes_between_marks(pass.seconds())
+  first = pass.rise + (-pass.rise - 60 * zone.offset).floor_mod(step)
+  var seconds = List<Int>()
+  for second in first..pass.set by step { seconds.push(second) }
+  seconds
+}
+
+// There's a row for each mark, for each change between clear and blocked, and for the rise, the
+// peak and the set.
+pub fn rows(sky: Sky, pass: Pass, zone: Zone) -> List<Row> {
+  var notes = Map<Int, List<Text>>()
+  for second in marks(pass, zone) { notes[second] = [] }
+  notes[pass.rise] = ["rises"]
+  notes.get_or_insert(sky.peak_of(pass), []).push("highest")
+  for stretch in pass.stretches {
+    notes.get_or_insert(stretch.start, []).push(describe(sky, stretch))
+  }
+
+  notes[pass.set] = ["sets"]
+
+  notes
+    .map((second, words) => Row {
+      second,
+      look: sky.look_at(second),
+      sight: sky.sight_at(second),
+      note: words.join(", "),
+    })
+    .sorted_by(row => row.second)
+}
+
+fn describe(sky: Sky, stretch: Stretch) -> Text {
+  if stretch.is_clear { return "clear for {stretch.seconds()} s" }
+
+  var names = List<Text>()
+  for second in stretch.start..stretch.end {
+    if sky.skyline.name_at(sky.look_at(second).bearing) is some(name) { names.push_unique(name) }
+  }
+
+  blocked = "blocked for {stretch.seconds()} s"
+  if names.is_empty() { blocked } else { "{blocked} by {names.join(", ")}" }
+}

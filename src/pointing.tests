@@ -1,0 +1,42 @@
+import ./orbit
+import ./samples { equatorial_sky, pass_at_zero }
+
+const utc = Zone { offset: 0 }
+
+test "the table has each minute and each event, once and in order" {
+  sky = equatorial_sky("80,0,\n80,30,Library\n100,30,\n100,0,")
+  found = rows(sky, pass_at_zero(sky), utc)
+  expect found.map(row => row.second)
+    == [-371, -360, -300, -240, -180, -120, -60, 0, 60, 112, 120, 180, 240, 300, 360, 372]
+  expect found
+      .filter(row => row.note != "")
+      .map(row => "{row.sight.name} {row.look.whole_elevation()}: {row.note}")
+    == [
+      "clear 0: rises, clear for 483 s",
+      "clear 90: highest",
+      "blocked 30: blocked for 260 s by Library",
+      "below_horizon 0: sets",
+    ]
+}
+
+test "a skyline with no names still blocks" {
+  sky = equatorial_sky("0,90,")
+  expect rows(sky, pass_at_zero(sky), utc)[0].note == "rises, blocked for 743 s"
+}
+
+test "long passes have fewer marks" {
+  expect minutes_between_marks(each(1, 1800)) == 1
+  expect minutes_between_marks(1801) == 2
+  expect minutes_between_marks(12 * 3600) == 30
+  expect minutes_between_marks(100 * 86_400) == 4 * 24 * 60
+}
+
+test "marks fall on the local clock's round times" {
+  low = equatorial_sky("0,0,")
+  pass = pass_at_zero(Sky { ..low, orbit: orbit.Orbit { ..low.orbit, altitude_km: 20_000.0 } })
+  kathmandu = Zone { offset: 345 }
+  shown = marks(pass, kathmandu).map(second => kathmandu.time(second))
+
+  // It's up for 4 h 57 min on each side of 05:45.
+  expect (shown.size, shown[0], shown[1], shown[19]) == (20, "01:00:00", "01:30:00", "10:30:00")
+}
