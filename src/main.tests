@@ -1,5 +1,5 @@
 // These tests run the real main on a simulated machine.
-import server/scenarios { CommandResult, run_command }
+import server/scenarios { CommandResult, read_file, run_command }
 
 // The satellite flies east along the equator, and is overhead at midnight. It comes round again
 // every 6,077 seconds. A later option overrides an earlier one.
@@ -89,5 +89,42 @@ test "a bad skyline is reported with its file and line" with scenarios {
     expect refusal("--skyline x.csv") == "passcards: x.csv: no such file or folder\n"
     expect refusal("--skyline steep.csv")
       == "passcards: steep.csv: elevation: has to be from 0 to 90, on line 2\n"
+  })
+}
+
+const first_card = "cards/pass-2027-01-06-235349.svg"
+const second_card = "cards/pass-2027-01-07-013507.svg"
+
+test "only a usable pass is saved, and midnight doesn't split its card" with scenarios {
+  with_tool(() => {
+    expect run_command("{overhead} --min-clear 483s --out cards").exit_code == 0
+    expect read_file(second_card) is none
+    svg = read_file(first_card) else panic("there's a card")
+    for words in [
+      "Wednesday 2027-01-06, 23:53:49 to 00:06:12+1d",
+      "483 s clear + 260 s blocked = 743 s",
+      "Card 1 of 1",
+      ">23:59:00<",
+      ">00:01:00+1d<",
+      "blocked for 260 s by Library",
+    ] {
+      expect svg.contains(words)
+    }
+  })
+}
+
+test "cards are numbered in time order" with scenarios {
+  with_tool(() => {
+    expect run_command("{overhead} --out cards").exit_code == 0
+    expect read_file(first_card)?.contains("Card 1 of 2") == true
+    expect read_file(second_card)?.contains("Card 2 of 2") == true
+  })
+}
+
+test "a folder that can't be made is reported" with scenarios {
+  with_tool(() => {
+    result = run_command("{overhead} --out east.csv")
+    expect (result.exit_code, result.stdout) == (3, "")
+    expect result.stderr.starts_with("passcards: east.csv: ")
   })
 }

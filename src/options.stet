@@ -38,6 +38,7 @@ pub data Options {
   skyline: cli.File,  // a CSV file with the columns bearing, elevation and, if you like, name
   declination: EastOrWest = 0.0,  // how far east of true north your compass points
   min_clear: WholeSeconds = 2m,  // how long a pass has to stay clear, without a break
+  out: cli.File?,  // the folder to save the cards in. Without it, the passes are only listed
 }
   where earliest_second <= start.second <= latest_second - span.seconds(),
     "the search has to be within the years 1 to 9998"
@@ -52,6 +53,7 @@ pub Options is cli.Cli {
   longitude as "--longitude DEGREES"
   height as "--height METRES"
   declination as "--declination DEGREES"
+  out as "-o --out FOLDER"
 }
 
 pub fn Options.search(self, take outline: Skyline) -> Search {

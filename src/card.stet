@@ -1,0 +1,114 @@
+// Lays out one pass as an SVG card.
+import markup
+import vectors { vec2 }
+import ./drawing { group, rectangle, text }
+import ./local_time { Zone, ZonedTime }
+import ./passes { Pass }
+import ./pointing { Row }
+import ./schedule { Search }
+
+const style: Html = embed "card_style.html"
+
+// These are the proportions of A4 on its side. A card grows taller if its table needs more room.
+const width = 1188.0
+const least_height = 840.0
+const margin = 36.0
+
+const table_corner = vec2(676.0, 392.0)
+const table_width = width - margin - table_corner.x
+const line_height = 19.0
+const note_characters = 34
+
+const weekdays = ["Monday", "Tuesday", "Wednesday", "Thursday", "Friday", "Saturday", "Sunday"]
+
+// The names sort in time order, as in pass-2027-01-07-235512.svg.
+pub fn file_name(pass: Pass, zone: Zone) -> Text {
+  "pass-{zone.date(pass.rise)}-{zone.time(pass.rise).replace(":", "")}.svg"
+}
+
+// `number` counts from 1 to `total`.
+pub fn draw(search: Search, pass: Pass, number: Int, total: Int) -> Text {
+  rows = pointing.rows(search.sky, pass, search.zone)
+  (pointing_table, table_height) = draw_table(rows, pass, search.zone)
+  height = max(least_height, table_corner.y + table_height + 50.0)
+  content = Html.join([
+    rectangle("paper", vec2(0.0, 0.0), vec2(width, height)),
+    draw_heading(pass, search.zone, number, total),
+    group("table", table_corner, pointing_table),
+    text("small quiet", vec2(margin, height - 22.0), small_print(search)),
+  ])
+
+  (across, down) = (drawing.number(width), drawing.number(height))
+  svg: Html = """
+    <svg xmlns="http://www.w3.org/2000/svg" width="{across}" height="{down}" viewBox="0 0 {across} {down}">
+    {style}{content}</svg>
+
+    """
+  svg.xml()
+}
+
+fn draw_heading(pass: Pass, zone: Zone, number: Int, total: Int) -> Html {
+  date = zone.date(pass.rise)
+  times = "{zone.time(pass.rise)} to {zone.time_since(pass.rise, pass.set)}"
+  sum = "{pass.clear_seconds()} s clear + {pass.blocked_seconds()} s blocked = {pass.seconds()} s"
+  Html.join([
+    text("title", vec2(margin, 52.0), "{weekdays[date.weekday() - 1]} {date}, {times}"),
+    text(
+      "subtitle",
+      vec2(margin, 78.0),
+      "{sum}. The longest clear stretch is {pass.longest_clear()} s.",
+    ),
+    text("subtitle strong end", vec2(width - margin, 52.0), "Card {number} of {total}"),
+    text("subtitle end", vec2(width - margin, 78.0), "Times are {zone.name()}"),
+    rectangle("rule", vec2(margin, 92.0), vec2(width - 2.0 * margin, 2.0)),
+  ])
+}
+
+// Returns the table and its height.
+fn draw_table(rows: [Row], pass: Pass, zone: Zone) -> (Html, F64) {
+  var parts: List<Html> = [draw_cells("quiet", 0.0, ["Time", "Bearing", "Elevation", "Range"], [])]
+  var top = line_height
+  for row in rows {
+    note = if row.note.is_empty() { row.sight.name } else { row.note }
+    lines = drawing.wrap(note, note_characters)
+    height = line_height * F64(lines.size)
+    parts.push(rectangle("{row.sight.name}-row", vec2(0.0, top), vec2(table_width, height - 1.0)))
+    cells = [
+      zone.time_since(pass.rise, row.second),
+      "{row.look.whole_bearing().zero_pad(3)}°",
+      "{row.look.whole_elevation()}°",
+      "{row.look.range_km.to_fixed(0)} km",
+    ]
+    parts.push(draw_cells(if row.note.is_empty() { "plain" } else { "strong" }, top, cells, lines))
+    top += height
+  }
+
+  (Html.join(parts), top)
+}
+
+fn draw_cells(class: Str, top: F64, cells: [Text; 4], note: [Text]) -> Html {
+  var parts: List<Html> = [text(class, vec2(6.0, 0.0), cells[0])]
+  for column, right in [132.0, 198.0, 268.0] {
+    parts.push(text("{class} end", vec2(right, 0.0), cells[column + 1]))
+  }
+
+  for index, line in note {
+    parts.push(text("note", vec2(282.0, line_height * F64(index)), line))
+  }
+
+  group("row", vec2(0.0, top + 13.5), Html.join(parts))
+}
+
+// A loose card still says what it was made from.
+fn small_print(search: Search) -> Text {
+  sky = search.sky
+  orbit = sky.orbit
+  epoch = ZonedTime { second: orbit.epoch, zone: search.zone }
+  north = if sky.declination == 0.0 {
+    "from true north"
+  } else {
+    "by compass, declination {sky.declination}°"
+  }
+
+  "Orbit {orbit.altitude_km} km, inclination {orbit.inclination}°, node {orbit.node}°, phase {orbit.phase}° at {epoch}. Seen from {sky.station.place.latitude}°, {sky.station.place.longitude}°. Bearings are {north}."
+}

@@ -1,0 +1,45 @@
+// Small pieces of SVG. Lengths are in pixels, and y grows downward. Colours are in card_style.html.
+import markup
+import vectors { Vec2, vec2 }
+
+pub type Point = Vec2<F64>
+
+// A tenth of a pixel is finer than a printer shows.
+pub fn number(value: F64) -> Text { "{value.round_to(1) + 0.0}" }
+
+pub fn text(class: Str, at: Point, words: Str) -> Html {
+  "<text class='{class}' x='{number(at.x)}' y='{number(at.y)}'>{words}</text>\n"
+}
+
+pub fn rectangle(class: Str, corner: Point, size: Point) -> Html {
+  "<rect class='{class}' x='{number(corner.x)}' y='{number(corner.y)}' width='{number(size.x)}' height='{number(size.y)}'/>\n"
+}
+
+// Moves `content` so that its origin is at `origin`.
+pub fn group(class: Str, origin: Point, content: Html) -> Html {
+  "<g class='{class}' transform='translate({number(origin.x)} {number(origin.y)})'>\n{content}</g>\n"
+}
+
+// Breaks `words` into lines of at most `width` characters, at spaces where it can.
+pub fn wrap(words: Str, width: Int) -> List<Text> {
+  var lines = List<Text>(), line = ""
+  for word in words.words() {
+    if not line.is_empty() and line.char_count() + 1 + word.char_count() > width {
+      lines.push(replace(edit line, ""))
+    }
+
+    if not line.is_empty() { line.add(" ") }
+    for char in word.chars {
+      if line.char_count() == width { lines.push(replace(edit line, "")) }
+      line.push_char(char)
+    }
+  }
+
+  lines.push(line)
+  lines
+}
+
+expect number(each(-0.04, 0.0)) == "0" and number(12.349) == "12.3"
+expect wrap("", 5) == [""]
+expect wrap("to be or  Ngöngöngö", 5) == ["to be", "or", "Ngöng", "öngö"]
+expect text("note", vec2(1.0, 2.0), "A&B <i>").text().contains(">A&amp;B &lt;i&gt;<")
