@@ -1,6 +1,7 @@
 // Lays out one pass as an SVG card.
 import markup
 import vectors { vec2 }
+import ./disc
 import ./drawing { group, rectangle, text }
 import ./local_time { Zone, ZonedTime }
 import ./passes { Pass }
@@ -14,6 +15,7 @@ const width = 1188.0
 const least_height = 840.0
 const margin = 36.0
 
+const disc_centre = vec2(344.0, 416.0)
 const table_corner = vec2(676.0, 392.0)
 const table_width = width - margin - table_corner.x
 const line_height = 19.0
@@ -34,6 +36,7 @@ pub fn draw(search: Search, pass: Pass, number: Int, total: Int) -> Text {
   content = Html.join([
     rectangle("paper", vec2(0.0, 0.0), vec2(width, height)),
     draw_heading(pass, search.zone, number, total),
+    group("disc", disc_centre, disc.draw(search.sky, pass, search.zone)),
     group("table", table_corner, pointing_table),
     text("small quiet", vec2(margin, height - 22.0), small_print(search)),
   ])

@@ -12,4 +12,14 @@ text { font: 13px Helvetica, Arial, "Liberation Sans", sans-serif; fill: #1d2b36
 .clear-row { fill: #e3f3f1 }
 .blocked-row { fill: #fbe6dc }
 .below_horizon-row { fill: #eceeef }
+.sky { fill: #f3f9fd }
+.buildings { fill: #d9d0c1; fill-rule: evenodd; stroke: #8d7f68; stroke-linejoin: round }
+.grid { fill: none; stroke: #5b6872; stroke-opacity: .3; stroke-width: .7 }
+.rim { fill: none; stroke: #1d2b36; stroke-width: 1.3 }
+.cardinal { font-size: 20px; font-weight: bold }
+.clear-track { fill: none; stroke: #00796b; stroke-width: 4; stroke-linejoin: round }
+.blocked-track { fill: none; stroke: #c8440f; stroke-width: 2.5; stroke-dasharray: 5 3 }
+.clear-mark { fill: #1d2b36; stroke: #fff }
+.blocked-mark { fill: #fff; stroke: #c8440f; stroke-width: 1.5 }
+.arrow { fill: #1d2b36 }
 </style>

@@ -15,6 +15,27 @@ pub fn rectangle(class: Str, corner: Point, size: Point) -> Html {
   "<rect class='{class}' x='{number(corner.x)}' y='{number(corner.y)}' width='{number(size.x)}' height='{number(size.y)}'/>\n"
 }
 
+pub fn circle(class: Str, at: Point, radius: F64) -> Html {
+  "<circle class='{class}' cx='{number(at.x)}' cy='{number(at.y)}' r='{number(radius)}'/>\n"
+}
+
+// Joins up the points of each run.
+pub fn path(class: Str, runs: [List<Point>]) -> Html {
+  steps = runs.map(run => "M" + run.map(point => "{number(point.x)},{number(point.y)}").join(" "))
+  "<path class='{class}' d='{steps.join(" ")}'/>\n"
+}
+
+// `direction` has a length of 1.
+pub fn arrowhead(class: Str, base: Point, direction: Point, length: F64) -> Html {
+  side = direction.perpendicular().scale(0.45 * length)
+  path(class, [[base + side, base + direction.scale(length), base - side]])
+}
+
+// North is up and east is to the right, as on a compass that's lying flat.
+pub fn polar(bearing: F64, distance: F64) -> Point {
+  vec2(bearing.to_radians().sin(), -bearing.to_radians().cos()).scale(distance)
+}
+
 // Moves `content` so that its origin is at `origin`.
 pub fn group(class: Str, origin: Point, content: Html) -> Html {
   "<g class='{class}' transform='translate({number(origin.x)} {number(origin.y)})'>\n{content}</g>\n"

@@ -76,6 +76,27 @@ pub fn Skyline.name_at(self, bearing: F64) -> Text? {
   @corners[@corner_before(@turn_to(bearing))].name
 }
 
+// Returns bearings and elevations all the way round, with each corner, and at most a degree apart.
+pub fn Skyline.outline(self) -> List<(F64, F64)> {
+  var points = List<(F64, F64)>()
+  for at in 1..@corners.size {
+    left = @corners[at - 1]
+    right = @corners[at]
+    steps = (right.turn - left.turn).to_int(0, 360) else panic("corners are in order")
+    for step in 0..=steps {
+      share = F64(step) / F64(steps + 1)
+      points.push(
+        (
+          @first_bearing + left.turn + (right.turn - left.turn) * share,
+          left.elevation + (right.elevation - left.elevation) * share,
+        )
+      )
+    }
+  }
+
+  points
+}
+
 fn Skyline.turn_to(self, bearing: F64) -> F64 { (bearing - @first_bearing).floor_mod(360.0) }
 
 fn Skyline.corner_before(self, turn: F64) -> Int {

@@ -34,6 +34,13 @@ test "a name lasts until the next reading" {
   expect skyline.name_at(each(10.0, 180.0, 349.0)) is none
 }
 
+test "the outline has both ends of a wall, and lies on the skyline" {
+  skyline = measured("40,5\n40,30\n60,10")
+  outline = skyline.outline()
+  expect outline[..2] == [(40.0, 5.0), (40.0, 30.0)] and outline.size > 360
+  expect outline[1..].all(((bearing, top)) => skyline.elevation_at(bearing).is_near(top, 1e-9))
+}
+
 type Tenths = Int where 0 <= it < 3600
 type Height = Int where 0 <= it <= 90
 
