@@ -22,4 +22,7 @@ text { font: 13px Helvetica, Arial, "Liberation Sans", sans-serif; fill: #1d2b36
 .clear-mark { fill: #1d2b36; stroke: #fff }
 .blocked-mark { fill: #fff; stroke: #c8440f; stroke-width: 1.5 }
 .arrow { fill: #1d2b36 }
+.label { font-size: 11px; text-anchor: middle; paint-order: stroke; stroke: #fff; stroke-opacity: .6; stroke-width: 2.5; stroke-linejoin: round }
+.event { font-style: italic }
+.landmark { fill: #5e4f36 }
 </style>

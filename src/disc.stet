@@ -2,6 +2,7 @@
 import markup
 import vectors { vec2 }
 import ./drawing { Point, circle, path, polar, text }
+import ./labels { Labels }
 import ./local_time { Zone }
 import ./passes { Pass }
 import ./pointing
@@ -9,6 +10,7 @@ import ./sky { Sky }
 import ./skyline { Skyline }
 
 const radius = 270.0
+const numbers_radius = radius + 28.0
 const middle = vec2(0.0, 0.0)
 
 // The disc is centred on the origin.
@@ -18,6 +20,7 @@ pub fn draw(sky: Sky, pass: Pass, zone: Zone) -> Html {
     draw_buildings(sky.skyline),
     draw_compass(),
     draw_track(sky, pass, zone),
+    draw_labels(sky, pass, zone),
   ])
 }
 
@@ -55,7 +58,7 @@ fn draw_compass() -> Html {
   for degrees in 0..360 by 30 {
     bearing = F64(degrees)
     parts.push(path("grid", [[middle, polar(bearing, radius)]]))
-    at = polar(bearing, radius + 26.0)
+    at = polar(bearing, numbers_radius)
     parts.push(
       if degrees % 90 == 0 {
         text("cardinal middle", at + vec2(0.0, 7.0), ["N", "E", "S", "W"][degrees / 90])
@@ -82,6 +85,56 @@ fn draw_track(sky: Sky, pass: Pass, zone: Zone) -> Html {
 
   parts.push(drawing.arrowhead("arrow", satellite_at(sky, pass.set), heading(sky, pass.set), 14.0))
   Html.join(parts)
+}
+
+// Times matter most, so they're placed first.
+fn draw_labels(sky: Sky, pass: Pass, zone: Zone) -> Html {
+  // A minute mark can be right on the horizon, so its label may hang over the rim.
+  var names = Labels(radius + 20.0)
+  for degrees in 0..360 by 30 { names.avoid(polar(F64(degrees), numbers_radius), 9.0) }
+  for stretch in pass.stretches {
+    for second in pointing.samples(stretch, pass) { names.avoid(satellite_at(sky, second), 2.0) }
+  }
+
+  for second in pointing.marks(pass, zone) {
+    side = heading(sky, second).perpendicular().scale(8.0)
+    names.add("strong", zone.minute(second), satellite_at(sky, second), [side, side.scale(-1.0)])
+  }
+
+  for (word, second) in [("rise", pass.rise), ("set", pass.set)] {
+    at = satellite_at(sky, second)
+    side = heading(sky, second).perpendicular().scale(10.0)
+    names.add("event", word, at.scale(0.94), [
+      side.scale(-1.0),
+      side,
+      side.scale(-4.5),
+      side.scale(4.5),
+    ])
+  }
+
+  // A name goes on its building if that's tall enough, and otherwise just above it.
+  for (name, bearing) in sky.skyline.landmarks() {
+    roof = sky.skyline.elevation_at(bearing)
+    inward = polar(bearing, -1.0)
+    if roof >= 15.0 {
+      names.add("landmark", name, point_at(bearing, roof / 2.0), [
+        middle,
+        inward,
+        inward.scale(-1.0),
+        inward.scale(20.0),
+      ])
+    } else {
+      names.add("landmark", name, point_at(bearing, roof), [inward.scale(3.0), inward.scale(20.0)])
+    }
+  }
+
+  for elevation in 15..90 by 15 {
+    for bearing in [0.0, 180.0] {
+      names.add("quiet", "{elevation}°", point_at(bearing, F64(elevation)), [middle])
+    }
+  }
+
+  names.draw()
 }
 
 // Returns the direction in which the satellite is crossing the disc.

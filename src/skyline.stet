@@ -97,6 +97,21 @@ pub fn Skyline.outline(self) -> List<(F64, F64)> {
   points
 }
 
+// Returns each name, with the bearing of the middle of what it names.
+pub fn Skyline.landmarks(self) -> List<(Text, F64)> {
+  var found = List<(Text, F64)>(), start = 0
+  for end in 1..@corners.size {
+    if @corners[end].name == @corners[start].name and end + 1 < @corners.size { continue }
+    if @corners[start].name is some(name) {
+      found.push((name, @first_bearing + (@corners[start].turn + @corners[end].turn) / 2.0))
+    }
+
+    start = end
+  }
+
+  found
+}
+
 fn Skyline.turn_to(self, bearing: F64) -> F64 { (bearing - @first_bearing).floor_mod(360.0) }
 
 fn Skyline.corner_before(self, turn: F64) -> Int {

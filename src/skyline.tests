@@ -41,6 +41,11 @@ test "the outline has both ends of a wall, and lies on the skyline" {
   expect outline[1..].all(((bearing, top)) => skyline.elevation_at(bearing).is_near(top, 1e-9))
 }
 
+test "a landmark's readings share one label" {
+  skyline = parse("bearing,elevation,name\n10,5,Hall\n20,9,Hall\n50,5,\n300,5,Hills\n")
+  expect skyline.landmarks() == [("Hall", 30.0), ("Hills", 335.0)]
+}
+
 type Tenths = Int where 0 <= it < 3600
 type Height = Int where 0 <= it <= 90
 
