@@ -2,11 +2,12 @@
 import markup
 import vectors { vec2 }
 import ./disc
-import ./drawing { group, rectangle, text }
+import ./drawing { circle, group, path, rectangle, text }
 import ./local_time { Zone, ZonedTime }
 import ./passes { Pass }
 import ./pointing { Row }
 import ./schedule { Search }
+import ./timeline
 
 const style: Html = embed "card_style.html"
 
@@ -18,7 +19,7 @@ const margin = 36.0
 const disc_centre = vec2(344.0, 416.0)
 const table_corner = vec2(676.0, 392.0)
 const table_width = width - margin - table_corner.x
-const line_height = 19.0
+const line_height = 18.0
 const note_characters = 34
 
 const weekdays = ["Monday", "Tuesday", "Wednesday", "Thursday", "Friday", "Saturday", "Sunday"]
@@ -37,6 +38,8 @@ pub fn draw(search: Search, pass: Pass, number: Int, total: Int) -> Text {
     rectangle("paper", vec2(0.0, 0.0), vec2(width, height)),
     draw_heading(pass, search.zone, number, total),
     group("disc", disc_centre, disc.draw(search.sky, pass, search.zone)),
+    group("key", vec2(margin, 744.0), draw_key(pass)),
+    group("timeline", vec2(margin, 760.0), timeline.draw(pass, search.zone)),
     group("table", table_corner, pointing_table),
     text("small quiet", vec2(margin, height - 22.0), small_print(search)),
   ])
@@ -64,6 +67,29 @@ fn draw_heading(pass: Pass, zone: Zone, number: Int, total: Int) -> Html {
     text("subtitle strong end", vec2(width - margin, 52.0), "Card {number} of {total}"),
     text("subtitle end", vec2(width - margin, 78.0), "Times are {zone.name()}"),
     rectangle("rule", vec2(margin, 92.0), vec2(width - 2.0 * margin, 2.0)),
+  ])
+}
+
+fn draw_key(pass: Pass) -> Html {
+  minutes = pointing.minutes_between_marks(pass.seconds())
+  Html.join([
+    path("clear-track", [[vec2(0.0, 0.0), vec2(24.0, 0.0)]]),
+    text("small", vec2(30.0, 4.0), "clear"),
+    path("blocked-track", [[vec2(72.0, 0.0), vec2(96.0, 0.0)]]),
+    text("small", vec2(100.0, 4.0), "blocked"),
+    rectangle("buildings", vec2(156.0, -6.0), vec2(18.0, 12.0)),
+    text("small", vec2(180.0, 4.0), "skyline"),
+    circle("clear-mark", vec2(236.0, 0.0), 4.0),
+    text(
+      "small",
+      vec2(245.0, 4.0),
+      if minutes == 1 { "every minute" } else { "every {minutes} minutes" },
+    ),
+    text(
+      "small quiet end",
+      vec2(616.0, 4.0),
+      "The rim is the horizon, and the centre is overhead.",
+    ),
   ])
 }
 
@@ -99,7 +125,7 @@ fn draw_cells(class: Str, top: F64, cells: [Text; 4], note: [Text]) -> Html {
     parts.push(text("note", vec2(282.0, line_height * F64(index)), line))
   }
 
-  group("row", vec2(0.0, top + 13.5), Html.join(parts))
+  group("row", vec2(0.0, top + 13.0), Html.join(parts))
 }
 
 // A loose card still says what it was made from.

@@ -25,4 +25,8 @@ text { font: 13px Helvetica, Arial, "Liberation Sans", sans-serif; fill: #1d2b36
 .label { font-size: 11px; text-anchor: middle; paint-order: stroke; stroke: #fff; stroke-opacity: .6; stroke-width: 2.5; stroke-linejoin: round }
 .event { font-style: italic }
 .landmark { fill: #5e4f36 }
+.clear-bar { fill: #00796b }
+.blocked-bar { fill: #f5c9b3 }
+.on-clear { fill: #fff }
+.on-blocked { fill: #8a2d08 }
 </style>
