@@ -90,7 +90,7 @@ fn draw_track(sky: Sky, pass: Pass, zone: Zone) -> Html {
 // Times matter most, so they're placed first.
 fn draw_labels(sky: Sky, pass: Pass, zone: Zone) -> Html {
   // A minute mark can be right on the horizon, so its label may hang over the rim.
-  var names = Labels(radius + 20.0)
+  var names = Labels(radius + 36.0)
   for degrees in 0..360 by 30 { names.avoid(polar(F64(degrees), numbers_radius), 9.0) }
   for stretch in pass.stretches {
     for second in pointing.samples(stretch, pass) { names.avoid(satellite_at(sky, second), 2.0) }
@@ -104,11 +104,13 @@ fn draw_labels(sky: Sky, pass: Pass, zone: Zone) -> Html {
   for (word, second) in [("rise", pass.rise), ("set", pass.set)] {
     at = satellite_at(sky, second)
     side = heading(sky, second).perpendicular().scale(10.0)
-    names.add("event", word, at.scale(0.94), [
+    outward = at.normalize_or_zero().scale(12.0)
+    names.add("event", word, at, [
       side.scale(-1.0),
       side,
-      side.scale(-4.5),
-      side.scale(4.5),
+      outward,
+      side.scale(-2.2),
+      side.scale(2.2),
     ])
   }
 
