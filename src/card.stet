@@ -3,6 +3,7 @@ import markup
 import vectors { vec2 }
 import ./disc
 import ./drawing { circle, group, path, rectangle, text }
+import ./ground_map
 import ./local_time { Zone, ZonedTime }
 import ./passes { Pass }
 import ./pointing { Row }
@@ -17,6 +18,7 @@ const least_height = 840.0
 const margin = 36.0
 
 const disc_centre = vec2(344.0, 416.0)
+const map_centre = vec2(814.0, 246.0)
 const table_corner = vec2(676.0, 392.0)
 const table_width = width - margin - table_corner.x
 const line_height = 18.0
@@ -40,6 +42,7 @@ pub fn draw(search: Search, pass: Pass, number: Int, total: Int) -> Text {
     group("disc", disc_centre, disc.draw(search.sky, pass, search.zone)),
     group("key", vec2(margin, 744.0), draw_key(pass)),
     group("timeline", vec2(margin, 760.0), timeline.draw(pass, search.zone)),
+    group("map", map_centre, ground_map.draw(search.sky, pass, search.zone)),
     group("table", table_corner, pointing_table),
     text("small quiet", vec2(margin, height - 22.0), small_print(search)),
   ])

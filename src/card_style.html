@@ -29,4 +29,11 @@ text { font: 13px Helvetica, Arial, "Liberation Sans", sans-serif; fill: #1d2b36
 .blocked-bar { fill: #f5c9b3 }
 .on-clear { fill: #fff }
 .on-blocked { fill: #8a2d08 }
+.sea { fill: #dcecf7 }
+.land { fill: #f4efe1; fill-rule: evenodd; stroke: #8aa5b8; stroke-width: .7; stroke-linejoin: round }
+.horizon { fill: none; stroke: #5b6872; stroke-dasharray: 1 3; stroke-linecap: round }
+.town { fill: #5b6872 }
+.station { fill: #6a1b9a; stroke: #fff }
+.map .clear-track { stroke-width: 3 }
+.map .blocked-track { stroke-width: 2 }
 </style>

@@ -5,9 +5,9 @@ import ./drawing { Point, circle, path, polar, text }
 import ./labels { Labels }
 import ./local_time { Zone }
 import ./passes { Pass }
-import ./pointing
 import ./sky { Sky }
 import ./skyline { Skyline }
+import ./track { Track }
 
 const radius = 270.0
 const numbers_radius = radius + 28.0
@@ -15,12 +15,13 @@ const middle = vec2(0.0, 0.0)
 
 // The disc is centred on the origin.
 pub fn draw(sky: Sky, pass: Pass, zone: Zone) -> Html {
+  course = Track(pass, zone, second => satellite_at(sky, second))
   Html.join([
     circle("sky", middle, radius),
     draw_buildings(sky.skyline),
     draw_compass(),
-    draw_track(sky, pass, zone),
-    draw_labels(sky, pass, zone),
+    course.draw(4.0),
+    draw_labels(sky.skyline, course),
   ])
 }
 
@@ -71,39 +72,17 @@ fn draw_compass() -> Html {
   Html.join(parts)
 }
 
-// Blocked stretches are dashed and their marks hollow, so that they show in black and white too.
-fn draw_track(sky: Sky, pass: Pass, zone: Zone) -> Html {
-  var parts = List<Html>()
-  for stretch in pass.stretches {
-    points = pointing.samples(stretch, pass).map(second => satellite_at(sky, second))
-    parts.push(path(if stretch.is_clear { "clear-track" } else { "blocked-track" }, [points]))
-  }
-
-  for second in pointing.marks(pass, zone) {
-    parts.push(circle("{sky.sight_at(second).name}-mark", satellite_at(sky, second), 4.0))
-  }
-
-  parts.push(drawing.arrowhead("arrow", satellite_at(sky, pass.set), heading(sky, pass.set), 14.0))
-  Html.join(parts)
-}
-
 // Times matter most, so they're placed first.
-fn draw_labels(sky: Sky, pass: Pass, zone: Zone) -> Html {
+fn draw_labels(outline: Skyline, course: Track) -> Html {
   // A minute mark can be right on the horizon, so its label may hang over the rim.
   var names = Labels(radius + 36.0)
   for degrees in 0..360 by 30 { names.avoid(polar(F64(degrees), numbers_radius), 9.0) }
-  for stretch in pass.stretches {
-    for second in pointing.samples(stretch, pass) { names.avoid(satellite_at(sky, second), 2.0) }
-  }
+  course.keep_clear(edit names)
+  for mark in course.marks { mark.label(edit names) }
 
-  for second in pointing.marks(pass, zone) {
-    side = heading(sky, second).perpendicular().scale(8.0)
-    names.add("strong", zone.minute(second), satellite_at(sky, second), [side, side.scale(-1.0)])
-  }
-
-  for (word, second) in [("rise", pass.rise), ("set", pass.set)] {
-    at = satellite_at(sky, second)
-    side = heading(sky, second).perpendicular().scale(10.0)
+  for (word, end) in [("rise", course.rise), ("set", course.set)] {
+    at = end.at
+    side = end.heading.perpendicular().scale(10.0)
     outward = at.normalize_or_zero().scale(12.0)
     names.add("event", word, at, [
       side.scale(-1.0),
@@ -115,8 +94,8 @@ fn draw_labels(sky: Sky, pass: Pass, zone: Zone) -> Html {
   }
 
   // A name goes on its building if that's tall enough, and otherwise just above it.
-  for (name, bearing) in sky.skyline.landmarks() {
-    roof = sky.skyline.elevation_at(bearing)
+  for (name, bearing) in outline.landmarks() {
+    roof = outline.elevation_at(bearing)
     inward = polar(bearing, -1.0)
     if roof >= 15.0 {
       names.add("landmark", name, point_at(bearing, roof / 2.0), [
@@ -137,9 +116,4 @@ fn draw_labels(sky: Sky, pass: Pass, zone: Zone) -> Html {
   }
 
   names.draw()
-}
-
-// Returns the direction in which the satellite is crossing the disc.
-fn heading(sky: Sky, second: Int) -> Point {
-  (satellite_at(sky, second + 1) - satellite_at(sky, second - 1)).normalize_or_zero()
 }

@@ -89,6 +89,12 @@ pub fn Station.look_at(self, position: Vec3<F64>) -> Look {
   }
 }
 
+// Returns the true bearing of `place`, and how many degrees of the Earth's curve away it is.
+pub fn Station.route_to(self, place: Place) -> (F64, F64) {
+  up = place.up()
+  (@bearing_of(up), @angle_from_zenith(up))
+}
+
 fn Station.bearing_of(self, direction: Vec3<F64>) -> F64 {
   direction.dot(@east).atan2(direction.dot(@north)).to_degrees().floor_mod(360.0)
 }

@@ -23,6 +23,11 @@ pub fn Labels.avoid(edit self, centre: Point, reach: F64) {
 // Puts the label at the first of the offsets from `anchor` that has room. The label's near edge
 // goes there, or its centre for an offset of zero.
 pub fn Labels.add(edit self, class: Str, words: Str, anchor: Point, offsets: [Point]) {
+  _ = @try_add(class, words, anchor, offsets)
+}
+
+// Like `add`, but says whether there was room.
+pub fn Labels.try_add(edit self, class: Str, words: Str, anchor: Point, offsets: [Point]) -> Bool {
   half_size = vec2(character_width * F64(words.char_count()), text_height).scale(0.5)
   for offset in offsets {
     reach = offset.max_abs_component()
@@ -31,9 +36,11 @@ pub fn Labels.add(edit self, class: Str, words: Str, anchor: Point, offsets: [Po
     if @has_room_for(area) {
       @taken.push(area)
       @placed.push(drawing.text("label {class}", area.centre + vec2(0.0, 4.0), words))
-      return
+      return true
     }
   }
+
+  false
 }
 
 pub fn Labels.draw(self) -> Html { Html.join(@placed) }

@@ -19,6 +19,10 @@ pub fn Orbit.radius_km(self) -> F64 { earth.radius_km + @altitude_km }
 
 pub fn Orbit.period_seconds(self) -> F64 { tau * (@radius_km().powi(3) / gravity).sqrt() }
 
+// Returns about how many degrees of the Earth's curve away the satellite is when it's on the
+// horizon.
+pub fn Orbit.reach(self) -> F64 { (earth.radius_km / @radius_km()).acos().to_degrees() }
+
 // Returns where the satellite is, in the axes that turn with the Earth.
 pub fn Orbit.position_at(self, second: Int) -> Vec3<F64> {
   along = @phase.to_radians() + tau * F64(second - @epoch) / @period_seconds()

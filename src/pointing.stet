@@ -9,9 +9,6 @@ import ./sky { Sky }
 const max_marks = 30
 const mark_minutes = [1, 2, 5, 10, 15, 30, 60, 120, 180, 360, 720]
 
-// This many points make a pass's track look smooth.
-const track_points = 300
-
 pub data Row { second: Int, look: Look, sight: Sight, note: Text }
 
 pub fn minutes_between_marks(pass_seconds: Int) -> Int {
@@ -25,17 +22,6 @@ pub fn marks(pass: Pass, zone: Zone) -> List<Int> {
   first = pass.rise + (-pass.rise - 60 * zone.offset).floor_mod(step)
   var seconds = List<Int>()
   for second in first..pass.set by step { seconds.push(second) }
-  seconds
-}
-
-// Returns the seconds through which to draw a stretch, including both of its ends.
-pub fn samples(stretch: Stretch, pass: Pass) -> List<Int> {
-  var seconds = List<Int>()
-  for second in stretch.start..stretch.end by pass.seconds().ceil_div(track_points) {
-    seconds.push(second)
-  }
-
-  seconds.push(stretch.end)
   seconds
 }
 

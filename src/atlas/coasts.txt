@@ -116,5 +116,5 @@
 # Greenland
 -73,78.2 -60,82 -32,83.5 -13,81.4 -22,70.3 -40,65 -43.5,59.9 -48.5,61 -53.8,67 -58.5,75.5
 # Antarctica
-0,-70 -15,-72 -35,-78 -60,-75 -62,-68 -57,-63.3 -67,-67 -75,-72.5 -100,-73 -125,-74 -150,-76.5
--165,-78.3 165,-77.7 170,-71.5 145,-67 120,-66.7 95,-66.3 73,-69.5 55,-66 38,-69.7 20,-70
+20,-70 38,-69.7 55,-66 73,-69.5 95,-66.3 120,-66.7 145,-67 170,-71.5 165,-77.7 -165,-78.3 -150,-76.5
+-125,-74 -100,-73 -75,-72.5 -67,-67 -57,-63.3 -62,-68 -60,-75 -35,-78 -15,-72 0,-70

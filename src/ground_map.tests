@@ -1,0 +1,73 @@
+import ./samples { equatorial_sky, pass_at_zero }
+
+// The scale is that of a very high orbit, whose map shows the most.
+fn view_from(latitude: F64, longitude: F64) -> Projection {
+  Projection {
+    station: Station(Place { latitude, longitude }, 0.0),
+    pixels_per_degree: horizon_radius / 90.0,
+  }
+}
+
+// Fills the outlines as a browser would, by counting the crossings of a line out to the right.
+fn is_drawn_as_land(view: Projection, place: Place) -> Bool {
+  point = view.point_at(place)
+  var is_inside = false
+  for outline in view.shores() {
+    for at in 1..outline.size {
+      (a, b) = (outline[at - 1], outline[at])
+      if (a.y > point.y) != (b.y > point.y)
+          and point.x < a.mix(b, (point.y - a.y) / (b.y - a.y)).x {
+        is_inside = not is_inside
+      }
+    }
+  }
+
+  is_inside
+}
+
+test "from Nairobi, which is opposite open sea, every shore runs clockwise" {
+  view = view_from(-1.3, 36.8)
+  expect atlas.shores
+      .filter(shore => view.share_of_earth_inside(shore.places) <= 0.0)
+      .map(shore => shore.name)
+    == []
+}
+
+table Spot       | latitude: F64 | longitude: F64 | is_land: Bool {
+  nairobi        | -1.3          | 36.8           | true
+  lake_victoria  | -1.2          | 33.0           | false
+  indian_ocean   | -10.0         | 70.0           | false
+  siberia        | 62.0          | 100.0          | true
+  brazil         | -10.0         | -55.0          | true
+  south_pacific  | -35.0         | -120.0         | false
+  australia      | -25.0         | 135.0          | true
+  north_atlantic | 35.0          | -40.0          | false
+  north_pole     | 90.0          | 0.0            | false
+  south_pole     | -90.0         | 0.0            | true
+}
+
+test "land is land and water is water, wherever the station is" {
+  var mistakes = List<Text>()
+  for latitude in -90..=90 by 15 {
+    for longitude in -180..180 by 20 {
+      view = view_from(F64(latitude), F64(longitude))
+      for spot in Spot.all {
+        place = Place { latitude: spot.latitude, longitude: spot.longitude }
+        is_shown = view.point_at(place).length() < radius
+        if is_shown and is_drawn_as_land(view, place) != spot.is_land {
+          mistakes.push("{spot.name} from {latitude}, {longitude}")
+        }
+      }
+    }
+  }
+
+  expect mistakes.join("; ") == ""
+}
+
+test "a pass along the equator crosses the map from west to east" {
+  sky = equatorial_sky("0,0,")
+  svg = draw(sky, pass_at_zero(sky), Zone { offset: 0 }).xml()
+  expect svg.contains("<path class='clear-track' d='M-120,0 ")
+  expect svg.contains(" 120.3,0'/>")
+  expect svg.contains(">Lagos<") and not svg.contains(">Nairobi<")
+}
