@@ -78,7 +78,7 @@ fn draw_labels(outline: Skyline, course: Track) -> Html {
   var names = Labels(radius + 36.0)
   for degrees in 0..360 by 30 { names.avoid(polar(F64(degrees), numbers_radius), 9.0) }
   course.keep_clear(edit names)
-  for mark in course.marks { mark.label(edit names) }
+  for mark in course.marks { course.label(mark, edit names) }
 
   for (word, end) in [("rise", course.rise), ("set", course.set)] {
     at = end.at

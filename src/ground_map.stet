@@ -139,8 +139,8 @@ fn draw_names(view: Projection, course: Track) -> Html {
   var names = Labels(radius), dots = List<Html>()
   course.keep_clear(edit names)
   if course.marks.size >= 4 {
-    course.marks[1].label(edit names)
-    course.marks[course.marks.size - 2].label(edit names)
+    course.label(course.marks[1], edit names)
+    course.label(course.marks[course.marks.size - 2], edit names)
   }
 
   names.avoid(middle, 4.0)

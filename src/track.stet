@@ -78,8 +78,10 @@ pub fn Track.keep_clear(self, edit names: Labels) {
   names.avoid(@set.at + @set.heading.scale(6.0), 5.0)
 }
 
-// Writes the time on whichever side of the line has room.
-pub fn Fix.label(self, edit names: Labels) {
-  side = @heading.perpendicular().scale(8.0)
-  names.add("strong", @time, @at, [side, side.scale(-1.0)])
+// Writes a mark's time beside it. Where there's room, all of them go on the side that faces the
+// picture's middle, which keeps those of a low pass off the rim.
+pub fn Track.label(self, mark: Fix, edit names: Labels) {
+  is_clockwise = @rise.at.cross(@rise.heading) + @set.at.cross(@set.heading) >= 0.0
+  inward = mark.heading.perpendicular().scale(if is_clockwise { 8.0 } else { -8.0 })
+  names.add("strong", mark.time, mark.at, [inward, inward.scale(-1.0)])
 }
