@@ -31,6 +31,11 @@ pub fn file_name(pass: Pass, zone: Zone) -> Text {
   "pass-{zone.date(pass.rise)}-{zone.time(pass.rise).replace(":", "")}.svg"
 }
 
+pub fn is_file_name(name: Str) -> Bool {
+  shape = name.bytes.map(byte => if byte.is_digit() { '0' } else { byte })
+  shape == "pass-0000-00-00-000000.svg".bytes
+}
+
 // `number` counts from 1 to `total`.
 pub fn draw(search: Search, pass: Pass, number: Int, total: Int) -> Text {
   rows = pointing.rows(search.sky, pass, search.zone)

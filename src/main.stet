@@ -3,10 +3,10 @@
 import cli
 import io
 import system
-import ./card
+import ./card_folder { HasEarlierCards }
 import ./options { Options }
-import ./passes { Pass }
-import ./schedule { Search }
+import ./passes
+import ./schedule
 import ./skyline { Skyline }
 
 // Each case holds the message for the user.
@@ -15,17 +15,6 @@ type Failure = bad_input(Text) | not_written(Text)
 fn read_skyline(path: Path, name: Str) -> Skyline {
   text = io.read_text(path) catch e { fail Failure.bad_input("{e.unquoted()}") }
   skyline.parse(text) catch e { fail Failure.bad_input("{name}: {e}") }
-}
-
-fn save_cards(folder: Path, search: Search, found: [Pass]) {
-  usable = passes.usable(found, search.required)
-  io.make_folders(folder)
-  for index, pass in usable {
-    io.save(
-      "{folder}/{card.file_name(pass, search.zone)}",
-      card.draw(search, pass, index + 1, usable.size),
-    )
-  }
 }
 
 fn run(given: Options) {
@@ -37,7 +26,19 @@ fn run(given: Options) {
   }
 
   if given.out is some(out) {
-    save_cards(out.path(), search, found) catch e { fail Failure.not_written("{e.unquoted()}") }
+    card_folder.save(
+      out.path(),
+      search,
+      passes.usable(found, search.required),
+      given.replace,
+    ) catch e {
+      fail match e {
+        HasEarlierCards(_) => Failure.bad_input(
+          "{out.text()} has cards from an earlier run. Add --replace to delete them, or choose another folder"
+        )
+        io.Error(reason) => Failure.not_written("{reason.unquoted()}")
+      }
+    }
   }
 
   io.write_stdout(search.listing(found)) catch e {

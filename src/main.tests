@@ -1,5 +1,5 @@
 // These tests run the real main on a simulated machine.
-import server/scenarios { CommandResult, read_file, run_command }
+import server/scenarios { CommandResult, check_concurrent, read_file, run_command, write_file }
 
 // The satellite flies east along the equator, and is overhead at midnight. It comes round again
 // every 6,077 seconds. A later option overrides an earlier one.
@@ -127,4 +127,34 @@ test "a folder that can't be made is reported" with scenarios {
     expect (result.exit_code, result.stdout) == (3, "")
     expect result.stderr.starts_with("passcards: east.csv: ")
   })
+}
+
+test "earlier cards are kept unless --replace is given" with scenarios {
+  with_tool(() => {
+    expect run_command("{overhead} --out cards").exit_code == 0
+    before = read_file(first_card)
+    expect refusal("--out cards --min-clear 483s").contains("Add --replace")
+    expect read_file(first_card) == before and read_file(second_card) is not none
+  })
+}
+
+test "--replace leaves no stale card, and deletes nothing else" with scenarios {
+  others = ["cards/notes.txt", "cards/pass-photo.svg", "{second_card}.bak"]
+  with_tool(() => {
+    expect run_command("{overhead} --out cards").exit_code == 0
+    for path in others { write_file(path, "mine") }
+    expect run_command("{overhead} --out cards --min-clear 483s --replace").exit_code == 0
+    expect read_file(first_card)?.contains("Card 1 of 1") == true
+    expect read_file(second_card) is none
+    for path in others { expect read_file(path) == "mine" }
+  })
+}
+
+test "two runs at once don't mix their cards" with scenarios {
+  with_tool(
+    () => check_concurrent(
+      "{overhead} --span 1m --out cards --replace",
+      "{overhead} --span 1m --phase 2 --out cards {each("--replace", "")}",
+    )
+  )
 }

@@ -39,6 +39,7 @@ pub data Options {
   declination: EastOrWest = 0.0,  // how far east of true north your compass points
   min_clear: WholeSeconds = 2m,  // how long a pass has to stay clear, without a break
   out: cli.File?,  // the folder to save the cards in. Without it, the passes are only listed
+  replace: Bool,  // delete the cards that an earlier run left in that folder
 }
   where earliest_second <= start.second <= latest_second - span.seconds(),
     "the search has to be within the years 1 to 9998"
