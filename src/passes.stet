@@ -20,20 +20,29 @@ pub type Pass {
   pub readonly set: Second,
   pub readonly stretches: List<Stretch>,
 }
-  // The stretches fill the pass, and are clear and blocked by turns.
-  claim @rise < @set and @stretches.size > 0
-  claim @stretches[0].start == @rise and @stretches[@stretches.size - 1].end == @set
-  claim every stretch in @stretches { @rise <= stretch.start < stretch.end <= @set }
-  claim every i in 1..@stretches.size {
-    @stretches[i - 1].end == @stretches[i].start
-      and @stretches[i - 1].is_clear != @stretches[i].is_clear
-  }
-  claim @stretches.sum(stretch => stretch.end - stretch.start) == @set - @rise
+  claim @rise < @set and fills(@stretches, @rise, @set)
+
+// The stretches cover `from..to` with no gap or overlap, and are clear and blocked by turns.
+spec fn fills(stretches: [Stretch], from: Int, to: Int) -> Bool {
+  if stretches.is_empty() { return from == to }
+  stretches[0].start == from
+    and stretches[stretches.size - 1].end == to
+    and stretches.sum(stretch => stretch.end - stretch.start) == to - from
+    and (every stretch in stretches { from <= stretch.start < stretch.end <= to })
+    and every i in 1..stretches.size {
+      stretches[i - 1].end == stretches[i].start
+        and stretches[i - 1].is_clear != stretches[i].is_clear
+    }
+}
 
 // The satellite was still up at the limit to which a pass is followed.
 pub data EndlessPass {}
 
 pub fn Stretch.seconds(self) -> Int { @end - @start }
+
+spec fn Stretch.sight(self) -> Sight {
+  if @is_clear { :clear } else { :blocked }
+}
 
 pub fn Pass.seconds(self) -> Int { @set - @rise }
 
@@ -142,9 +151,7 @@ pub spec fn is_whole(pass: Pass, sight_at: pure fn(Int) -> Sight) -> Bool {
 // Every second of the pass is recorded as it's seen.
 pub spec fn is_faithful(pass: Pass, sight_at: pure fn(Int) -> Sight) -> Bool {
   every stretch in pass.stretches {
-    every second in stretch.start..stretch.end {
-      sight_at(second) == if stretch.is_clear { Sight.clear } else { Sight.blocked }
-    }
+    every second in stretch.start..stretch.end { sight_at(second) == stretch.sight() }
   }
 }
 
@@ -227,9 +234,17 @@ fn follow(rise: Int, latest: Int, sight_at: pure fn(Int) -> Sight) -> Pass {
 
   var stretches = List<Stretch>(), next = rise
   while sight_at(next) != :below_horizon {
+    invariant fills(stretches, rise, next)
+    invariant if stretches.last() is some(last) { sight_at(next) != last.sight() }
+    invariant every stretch in stretches {
+      every second in stretch.start..stretch.end { sight_at(second) == stretch.sight() }
+    }
+
     start = next
     sight = sight_at(start)
     while sight_at(next) == sight {
+      invariant start <= next and every second in start..next { sight_at(second) == sight }
+
       if next >= latest { fail EndlessPass {} }
       next += 1
     }
