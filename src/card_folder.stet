@@ -7,7 +7,10 @@ import ./schedule { Search }
 
 pub data HasEarlierCards {}
 
-pub fn save(folder: Path, search: Search, usable: [Pass], may_replace: Bool) {
+pub fn save(folder: Path, search: Search, found: [Pass], may_replace: Bool) {
+  // No card is drawn for a pass that's too short of clear time.
+  claim before card.draw(_, pass, _, _) { pass.is_usable(search.required) }
+
   // Nothing is deleted unless the user asked for that.
   claim if not may_replace { io.remove never called }
 
@@ -21,6 +24,7 @@ pub fn save(folder: Path, search: Search, usable: [Pass], may_replace: Bool) {
     io.remove("{folder}/{name}")
   }
 
+  usable = passes.usable(found, search.required)
   for index, pass in usable {
     svg = card.draw(search, pass, index + 1, usable.size)
     io.save("{folder}/{card.file_name(pass, search.zone)}", svg)

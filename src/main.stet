@@ -5,7 +5,6 @@ import io
 import system
 import ./card_folder { HasEarlierCards }
 import ./options { Options }
-import ./passes
 import ./schedule
 import ./skyline { Skyline }
 
@@ -26,12 +25,7 @@ fn run(given: Options) {
   }
 
   if given.out is some(out) {
-    card_folder.save(
-      out.path(),
-      search,
-      passes.usable(found, search.required),
-      given.replace,
-    ) catch e {
+    card_folder.save(out.path(), search, found, given.replace) catch e {
       fail match e {
         HasEarlierCards(_) => Failure.bad_input(
           "{out.text()} has cards from an earlier run. Add --replace to delete them, or choose another folder"
