@@ -22,7 +22,7 @@ const map_centre = vec2(814.0, 246.0)
 const table_corner = vec2(676.0, 392.0)
 const table_width = width - margin - table_corner.x
 const line_height = 18.0
-const note_characters = 34
+const note_characters = 32
 
 const weekdays = ["Monday", "Tuesday", "Wednesday", "Thursday", "Friday", "Saturday", "Sunday"]
 

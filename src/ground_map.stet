@@ -168,7 +168,7 @@ fn draw_caption(sky: Sky) -> Html {
     draw_station(vec2(10.0, 20.0)),
     text("small", vec2(28.0, 24.0), "you"),
     path("horizon", [[vec2(0.0, 40.0), vec2(21.0, 40.0)]]),
-    text("small", vec2(28.0, 44.0), "in range, about {reach_km} km"),
+    text("small", vec2(28.0, 44.0), "rise and set, {reach_km} km out"),
     text("small quiet", vec2(0.0, 68.0), "True north is up. The lines are"),
     text("small quiet", vec2(0.0, 82.0), "10° apart, and coasts are rough."),
   ])
