@@ -6,7 +6,7 @@
 - **Where does a pass begin and end?** It's read as horizon to horizon, so that the time behind
   buildings at either end counts as blocked.
 - **How simple is the orbit?** It's a fixed circle, with no drag and no drift from the Earth's
-  bulge. That suits a rehearsal. A real satellite strays from it by a minute or so each day.
+  bulge. That suits a rehearsal. A real low satellite strays from it by minutes in a day.
 
 ## Rules that must always hold
 1. A pass gets a card if, and only if, it stays above the skyline for the required time.
@@ -15,3 +15,22 @@
 4. A pass's clear and blocked seconds add up exactly to its length.
 5. When a card says that the satellite is clear, it isn't behind a building.
 6. If I aim where the card says, when it says, I'm aiming at the satellite.
+
+## Other rules
+- Time goes in whole seconds, and each is judged by where the satellite is as it begins. A pole
+  that it crosses between two seconds isn't noticed. Leap seconds are ignored.
+- Exactly on the skyline, or on the edge of a wall, counts as blocked.
+- A clear stretch of exactly the required time earns a card. That time is 2 minutes by default.
+- A pass that's under way at the start or the end of the search is included whole, so a card can
+  begin before `--start`.
+- If the satellite is still up 7 days beyond either end of the search, as a geostationary one is,
+  the run is refused, since there's no whole pass.
+- A pass of over 30 minutes has its marks further apart, so that there are at most 30. The card's
+  key says how far.
+- Skyline readings aren't sorted. If they go anticlockwise, or more than once around, the file is
+  refused. Elevations are from 0 to 90, so a skyline can't dip below the level horizon.
+- An orbit is from 100 km to 1.5 million km high, and a search lies within the years 1 to 9998.
+- The start's offset from UTC holds for the whole search, with no daylight saving.
+- A label that has no room on the disc or the map is left out. The table has every mark.
+- `--replace` deletes the old cards before it saves the new ones. If a run is interrupted, the
+  folder has only some of one run's cards.
