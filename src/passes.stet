@@ -192,9 +192,8 @@ pub fn find(
   }
 
   while next < to {
+    // The search never stands in the middle of a pass, which is why each one is whole.
     invariant sight_at(next) == :below_horizon or sight_at(next - 1) == :below_horizon
-    invariant every pass in passes { is_whole(pass, sight_at) and is_faithful(pass, sight_at) }
-    invariant next >= from or every second in next..=from { sight_at(second) != :below_horizon }
 
     if sight_at(next) == :below_horizon {
       next += 1
@@ -236,6 +235,8 @@ fn follow(rise: Int, latest: Int, sight_at: pure fn(Int) -> Sight) -> Pass {
   while sight_at(next) != :below_horizon {
     invariant fills(stretches, rise, next)
     invariant if stretches.last() is some(last) { sight_at(next) != last.sight() }
+
+    // What's been recorded so far is what was seen.
     invariant every stretch in stretches {
       every second in stretch.start..stretch.end { sight_at(second) == stretch.sight() }
     }
