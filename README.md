@@ -52,8 +52,8 @@ The example in examples/ is made up, so measure your own.
 ## What's proved, and what's tested
 The geometry says whether the satellite is below the horizon, blocked or clear in each second.
 Given those answers, it's proved that:
-- The search finds every pass, once and in time order. Each is whole, from horizon to horizon, so
-  neither midnight nor an end of the search cuts it.
+- A search that isn't refused finds every pass, once and in time order. Each is whole, from horizon
+  to horizon, so neither midnight nor an end of the search cuts it.
 - A pass's clear and blocked stretches match those answers in every second, and its clear and
   blocked seconds add up exactly to its length.
 - A pass is chosen for a card if, and only if, it stays clear for the required time without a
@@ -61,8 +61,8 @@ Given those answers, it's proved that:
 
 It's also proved that the command removes no file unless you give `--replace`.
 
-The rest is only tested: the geometry itself, reading the skyline, the refusal of a satellite that
-never sets, what's printed and drawn, that each chosen pass is saved, and which files `--replace`
+The rest is only tested: the geometry itself, reading the skyline, when a search is refused,
+what's printed and drawn, that each chosen pass is saved, and which files `--replace`
 deletes. test/cross_check.py compares the list, the tables and the minute marks with a separate
 model, on 40 random surveys. Nothing has been compared with a real satellite. The ranges of the
 options and the readings are checked as they're read.

@@ -17,6 +17,8 @@ fn read_skyline(path: Path, name: Str) -> Skyline {
 }
 
 fn run(given: Options) {
+  claim if not given.replace { io.remove never called }
+
   search = given.search(read_skyline(given.skyline.path(), given.skyline.text()))
   found = search.find_passes() catch _ {
     fail Failure.bad_input(
