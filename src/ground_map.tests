@@ -1,4 +1,5 @@
 import ./samples { equatorial_sky, pass_at_zero }
+import ./shapes
 
 // The scale is that of a very high orbit, whose map shows the most.
 fn view_from(latitude: F64, longitude: F64) -> Projection {
@@ -8,21 +9,8 @@ fn view_from(latitude: F64, longitude: F64) -> Projection {
   }
 }
 
-// Fills the outlines as a browser would, by counting the crossings of a line out to the right.
 fn is_drawn_as_land(view: Projection, place: Place) -> Bool {
-  point = view.point_at(place)
-  var is_inside = false
-  for outline in view.shores() {
-    for at in 1..outline.size {
-      (a, b) = (outline[at - 1], outline[at])
-      if (a.y > point.y) != (b.y > point.y)
-          and point.x < a.mix(b, (point.y - a.y) / (b.y - a.y)).x {
-        is_inside = not is_inside
-      }
-    }
-  }
-
-  is_inside
+  shapes.is_filled(view.shores(), view.point_at(place))
 }
 
 test "from Nairobi, which is opposite open sea, every shore runs clockwise" {
