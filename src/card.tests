@@ -1,6 +1,7 @@
 import ./earth
 import ./orbit { Orbit }
 import ./samples { equatorial_sky, pass_at_zero }
+import ./shapes
 import ./sky { Sky }
 
 fn card_at_zero(sky: Sky) -> Text {
@@ -44,4 +45,51 @@ test "a card grows to hold a long table" {
 
   long_name = "very ".repeat(200)
   expect card_at_zero(equatorial_sky("0,10,{long_name}")).contains(`width="1188" height="1`)
+}
+
+// Returns the time and the note of each of the table's rows, without its shading.
+fn printed_notes(svg: Str) -> Text {
+  rows = svg.split_text("<g class='row'").list()[2..].map(row => {
+    cells = row.cut_text("</g>").0
+    time = (shapes.find(cells, "text", "plain") + shapes.find(cells, "text", "strong"))[0].words
+    "{time} {shapes.find(cells, "text", "note").map(line => line.words).join(" ")}"
+  })
+
+  rows.join("\n")
+}
+
+test "the table's words say when the satellite is blocked, even in black and white" {
+  svg = card_at_zero(equatorial_sky("80,0,\n80,30,Library\n100,30,\n100,0,"))
+  expect printed_notes(svg) == """
+    02:53:49 rises, clear for 483 s
+    02:54:00 clear
+    02:55:00 clear
+    02:56:00 clear
+    02:57:00 clear
+    02:58:00 clear
+    02:59:00 clear
+    03:00:00 highest
+    03:01:00 clear
+    03:01:52 blocked for 260 s by Library
+    03:02:00 blocked
+    03:03:00 blocked
+    03:04:00 blocked
+    03:05:00 blocked
+    03:06:00 blocked
+    03:06:12 sets
+    """
+}
+
+// A stretch's class is all that says whether it's clear, so these rules give it its meaning.
+test "the style tells blocked from clear without colour, and leaves the open sky unshaded" {
+  rules = style.text().lines()
+  (class, setting, is_set) = each(
+    ("blocked-track", "stroke-dasharray", true),
+    ("clear-track", "stroke-dasharray", false),
+    ("blocked-mark", "fill: #fff", true),
+    ("clear-mark", "fill: #fff", false),
+    ("buildings", "fill-rule: evenodd", true),
+  )
+  expect rules.filter(rule => rule.starts_with(".{class} ")).map(rule => rule.contains(setting))
+    == [is_set]
 }
