@@ -31,9 +31,13 @@ pub fn rows(sky: Sky, pass: Pass, zone: Zone) -> List<Row> {
   var notes = Map<Int, List<Text>>()
   for second in marks(pass, zone) { notes[second] = [] }
   notes[pass.rise] = ["rises"]
-  notes.get_or_insert(sky.peak_of(pass), []).push("highest")
+  peak = sky.peak_of(pass)
+  notes.get_or_insert(peak, []).push("highest")
   for stretch in pass.stretches {
     notes.get_or_insert(stretch.start, []).push(describe(sky, stretch))
+
+    // The peak looks like the best time to listen, and its row's shade is lost in black and white.
+    if not stretch.is_clear and stretch.start < peak < stretch.end { notes[peak].push("blocked") }
   }
 
   notes[pass.set] = ["sets"]

@@ -24,6 +24,12 @@ test "a skyline with no names still blocks" {
   expect rows(sky, pass_at_zero(sky), utc)[0].note == "rises, blocked for 743 s"
 }
 
+test "a peak that's behind a building says so" {
+  sky = equatorial_sky("0,90,")
+  expect rows(sky, pass_at_zero(sky), utc).first_where(row => row.second == 0)?.note
+    == "highest, blocked"
+}
+
 test "long passes have fewer marks" {
   expect minutes_between_marks(each(1, 1800)) == 1
   expect minutes_between_marks(1801) == 2
