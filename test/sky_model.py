@@ -1,0 +1,99 @@
+"""A plain model of what the program works out, for cross_check.py.
+
+It shares no method with the program. It keeps the satellite in axes that are fixed to the stars
+and moves the station, and it gets angles from the astronomer's hour-angle formulas.
+"""
+import bisect
+import dataclasses
+import datetime
+import functools
+import itertools
+from math import acos, asin, atan, atan2, cos, degrees, hypot, radians, sin, sqrt, tan
+
+EQUATOR_KM, POLE_KM = 6378.137, 6356.752314245
+
+
+def sidereal_angle(second):
+    centuries = (second / 86400 - 10957.5) / 36525
+    return radians((67310.54841 + (876600 * 3600 + 8640184.812866) * centuries) % 86400 / 240)
+
+
+@dataclasses.dataclass
+class Survey:
+    given: dict  # the options that are plain numbers
+    start: int
+    span: int
+    zone: datetime.timezone
+    required: int
+    readings: list  # a bearing, an elevation and a name each, clockwise from north
+
+    def local(self, second):
+        return datetime.datetime.fromtimestamp(second, self.zone)
+
+    def satellite(self, second):
+        """Returns its right ascension, its declination and its distance from the Earth's centre."""
+        given = self.given
+        radius = EQUATOR_KM + given["altitude"]
+        along = radians(given["phase"]) + sqrt(398600.4418 / radius**3) * (second - self.start)
+        tilt = radians(given["inclination"])
+        ascension = radians(given["node"]) + atan2(cos(tilt) * sin(along), cos(along))
+        return ascension, asin(sin(tilt) * sin(along)), radius
+
+    def look(self, second):
+        """Returns the compass bearing, the elevation and the range."""
+        given = self.given
+        ascension, north, radius = self.satellite(second)
+        latitude = radians(given["latitude"])
+        local = sidereal_angle(second) + radians(given["longitude"])
+        reduced = atan(POLE_KM / EQUATOR_KM * tan(latitude))
+        from_axis = EQUATOR_KM * cos(reduced) + given["height"] / 1000 * cos(latitude)
+        x = radius * cos(north) * cos(ascension) - from_axis * cos(local)
+        y = radius * cos(north) * sin(ascension) - from_axis * sin(local)
+        z = radius * sin(north) - POLE_KM * sin(reduced) - given["height"] / 1000 * sin(latitude)
+
+        bearing, elevation = seen_from(latitude, local - atan2(y, x), atan2(z, hypot(x, y)))
+        return (bearing - given["declination"]) % 360, elevation, hypot(x, y, z)
+
+    def ground(self, second):
+        """Returns the true bearing of the place below the satellite, and how far away that is, as a
+        share of the way to where the satellite rises."""
+        ascension, north, radius = self.satellite(second)
+
+        # This is Bowring's formula for the latitude.
+        out, up = radius * cos(north), radius * sin(north)
+        reduced, focus = atan2(up * EQUATOR_KM, out * POLE_KM), EQUATOR_KM**2 - POLE_KM**2
+        below = atan2(up + focus / POLE_KM * sin(reduced)**3,
+                      out - focus / EQUATOR_KM * cos(reduced)**3)
+
+        hour = sidereal_angle(second) + radians(self.given["longitude"]) - ascension
+        bearing, elevation = seen_from(radians(self.given["latitude"]), hour, below)
+        return bearing, radians(90 - elevation) / acos(EQUATOR_KM / radius)
+
+    @functools.cached_property
+    def ring(self):
+        return [(b + lap, e, name) for lap in (-360, 0, 360, 720) for b, e, name in self.readings]
+
+    def roof(self, bearing):
+        """Returns the skyline's elevation, and the name of what stands there."""
+        at = bisect.bisect_right(self.ring, bearing % 360, key=lambda reading: reading[0])
+        (left, low, name), (right, high, _) = self.ring[at - 1:at + 1]
+        return low + (high - low) * (bearing % 360 - left) / (right - left), name
+
+    def sight(self, second):
+        bearing, elevation, _ = self.look(second)
+        return "." if elevation <= 0 else "o" if elevation > self.roof(bearing)[0] else "#"
+
+    def passes(self):
+        """Returns each pass's rise, with an `o` for each clear second and a `#` for each other."""
+        seconds = range(self.start - 3000, self.start + self.span + 3000)
+        sights = [(second, self.sight(second)) for second in seconds]
+        runs = [list(run) for up, run in itertools.groupby(sights, lambda s: s[1] != ".") if up]
+        return [(run[0][0], "".join(mark for _, mark in run))
+                for run in runs if run[-1][0] >= self.start and run[0][0] < self.start + self.span]
+
+
+def seen_from(latitude, hour, north):
+    """Returns the true bearing and the elevation of a direction among the stars."""
+    elevation = asin(sin(latitude) * sin(north) + cos(latitude) * cos(north) * cos(hour))
+    from_south = atan2(sin(hour), cos(hour) * sin(latitude) - tan(north) * cos(latitude))
+    return 180 + degrees(from_south), degrees(elevation)
