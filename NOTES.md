@@ -26,7 +26,7 @@
 - If the satellite is still up 7 days beyond either end of the search, as a geostationary one is,
   the run is refused, since there's no whole pass.
 - A pass of over 30 minutes has its marks further apart, so that there are at most 30. The card's
-  key says how far.
+  key says how far. In a pass of over a day, a mark's time says which day it's on, as in `06:00+2d`.
 - Skyline readings aren't sorted. If they go anticlockwise, or more than once around, the file is
   refused. Elevations are from 0 to 90, so a skyline can't dip below the level horizon.
 - An orbit is from 100 km to 1.5 million km high, and a search lies within the years 1 to 9998.

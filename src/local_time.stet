@@ -49,6 +49,11 @@ pub fn Zone.time(self, second: Int) -> Text {
 
 // Like `time`, but says how many midnights have gone by, as in 00:03:10+1d.
 pub fn Zone.time_since(self, first: Int, second: Int) -> Text {
+  @time(second) + @days_since(first, second)
+}
+
+// As in +1d, or empty on the same day.
+pub fn Zone.days_since(self, first: Int, second: Int) -> Text {
   days = time.days_between(@date(first), @date(second))
-  if days == 0 { @time(second) } else { "{@time(second)}+{days}d" }
+  if days == 0 { "" } else { "+{days}d" }
 }

@@ -25,6 +25,12 @@ pub fn marks(pass: Pass, zone: Zone) -> List<Int> {
   seconds
 }
 
+// Returns what's written beside a mark. In a pass of over a day, the time alone could mean several.
+pub fn mark_label(pass: Pass, zone: Zone, second: Int) -> Text {
+  if pass.seconds() <= 86_400 { return zone.minute(second) }
+  zone.minute(second) + zone.days_since(pass.rise, second)
+}
+
 // There's a row for each mark, for each change between clear and blocked, and for the rise, the
 // peak and the set.
 pub fn rows(sky: Sky, pass: Pass, zone: Zone) -> List<Row> {

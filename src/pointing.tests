@@ -1,5 +1,5 @@
 import ./orbit
-import ./samples { equatorial_sky, pass_at_zero }
+import ./samples { clear_pass, equatorial_sky, pass_at_zero }
 
 const utc = Zone { offset: 0 }
 
@@ -45,4 +45,17 @@ test "marks fall on the local clock's round times" {
 
   // It's up for 4 h 57 min on each side of 05:45.
   expect (shown.size, shown[0], shown[1], shown[19]) == (20, "01:00:00", "01:30:00", "10:30:00")
+}
+
+test "no two marks of a pass have the same label" {
+  pass = clear_pass(each(86_400, 86_401, 3 * 86_400))
+  labels = marks(pass, utc).map(second => mark_label(pass, utc, second))
+  expect Set.of(labels).size == labels.size
+}
+
+test "a mark says which day it's on only in a pass of over a day" {
+  nairobi = Zone { offset: 180 }
+  expect mark_label(clear_pass(86_400), nairobi, 22 * 3600) == "01:00"
+  expect mark_label(clear_pass(86_401), nairobi, 22 * 3600) == "01:00+1d"
+  expect mark_label(clear_pass(86_401), nairobi, 3600) == "04:00"
 }

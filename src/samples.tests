@@ -26,3 +26,12 @@ pub fn equatorial_sky(readings: Str) -> Sky {
 pub fn pass_at_zero(sky: Sky) -> Pass {
   passes.find(0, 1, 1_000_000, second => sky.sight_at(second))[0]
 }
+
+// Returns a pass that's clear for this many seconds from 0, with no sky behind it.
+pub fn clear_pass(seconds: Int) -> Pass {
+  passes.find(0, 1, Size(seconds), second => if 0 <= second < seconds {
+    :clear
+  } else {
+    :below_horizon
+  })[0]
+}

@@ -9,8 +9,8 @@ import ./pointing
 const width = 616.0
 const height = 20.0
 
-// The room that a label such as 23:55 needs.
-const label_width = 36.0
+// The room that each character of a label such as 23:55 needs.
+const character_width = 7.2
 
 // The bar's top left corner is at the origin.
 pub fn draw(pass: Pass, zone: Zone) -> Html {
@@ -27,12 +27,15 @@ pub fn draw(pass: Pass, zone: Zone) -> Html {
     }
   }
 
+  // No label is longer than one at the very end would be.
+  label_width = character_width * F64(pointing.mark_label(pass, zone, pass.set).size)
   var free_from = 0.0
   for second in pointing.marks(pass, zone) {
     x = across(pass, second)
     parts.push(path("rim", [[vec2(x, height), vec2(x, height + 4.0)]]))
     if x >= free_from {
-      parts.push(text("small middle", vec2(x, height + 16.0), zone.minute(second)))
+      label = pointing.mark_label(pass, zone, second)
+      parts.push(text("small middle", vec2(x, height + 16.0), label))
       free_from = x + label_width
     }
   }

@@ -43,7 +43,7 @@ fn fix_at(second: Int, pass: Pass, zone: Zone, point_at: fn(Int) -> Point) -> Fi
   Fix {
     at: point_at(second),
     heading: (point_at(second + 1) - point_at(second - 1)).normalize_or_zero(),
-    time: zone.minute(second),
+    time: pointing.mark_label(pass, zone, second),
     is_clear: pass.stretches.any(
       stretch => stretch.is_clear and stretch.start <= second < stretch.end
     ),
