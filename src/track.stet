@@ -9,6 +9,10 @@ import ./pointing
 // This many points make a track look smooth.
 const smooth_points = 300
 
+// A pass of many days needs more, since the sky turns as the Earth does. In this many seconds it
+// turns a little over a degree.
+const longest_step = 300
+
 // Where the satellite is at one time. `heading` is the way it's going, with a length of 1.
 pub data Fix { at: Point, heading: Point, time: Text, is_clear: Bool }
 
@@ -22,7 +26,7 @@ pub type Track {
 }
 
 pub fn Track.new(pass: Pass, zone: Zone, point_at: fn(Int) -> Point) -> Track {
-  step = pass.seconds().ceil_div(smooth_points)
+  step = min(pass.seconds().ceil_div(smooth_points), longest_step)
   var legs = List<Leg>()
   for stretch in pass.stretches {
     var points = List<Point>()
