@@ -8,6 +8,7 @@ import xml.etree.ElementTree as ElementTree
 from math import radians
 
 SIGHTS = {"o": "clear", "#": "blocked", ".": "below_horizon"}
+MARK_MINUTES = [1, 2, 5, 10, 15, 30, 60, 120, 180, 360, 720]
 
 
 def polar(bearing, distance):
@@ -50,7 +51,9 @@ class Card:
         self.root = ElementTree.parse(path).getroot()
         self.survey, self.rise, self.sights, self.peak = survey, rise, sights, peak
         self.end = rise + len(sights)
-        self.marks = [second for second in range(rise, self.end) if second % 60 == 0]
+        self.minutes = next(minutes for minutes in MARK_MINUTES if 30 * 60 * minutes >= len(sights))
+        offset = int(survey.zone.utcoffset(None).total_seconds())
+        self.marks = [s for s in range(rise, self.end) if (s + offset) % (60 * self.minutes) == 0]
         edges = [0] + [i for i in range(1, len(sights)) if sights[i] != sights[i - 1]]
         self.stretches = list(itertools.pairwise([rise + i for i in edges] + [self.end]))
 
@@ -66,7 +69,8 @@ class Card:
         return f"{self.survey.local(second):%T}" + (f"+{days}d" if days else "")
 
     def label(self, second):
-        return self.time(second)[:5]
+        time = self.time(second)
+        return time[:5] + (time[8:] if len(self.sights) > 86400 else "")
 
     def check(self, number, total):
         self.check_heading(number, total)
@@ -85,18 +89,32 @@ class Card:
             f" The longest clear stretch is {max(map(len, sights.split('#')))} s.",
             f"Card {number} of {total}", f"Times are {first.tzname()}"]
 
+        every = "every minute" if self.minutes == 1 else f"every {self.minutes} minutes"
+        key = [each.text.strip() if each.text else each.get("class") for each in self.part("key")]
+        assert key[:8] == ["clear-track", "clear", "blocked-track", "blocked",
+                           "buildings", "skyline", "clear-mark", every]
+
+    def shown_peak(self):
+        """A slow pass is so flat at its top that only rounding says which second is the highest."""
+        rows = with_class(self.part("table"), "row")
+        [row] = [row for row in rows if any("highest" in cell.text for cell in row)]
+        [peak] = [s for s in range(self.peak - 99, self.peak + 100) if self.time(s) == row[0].text]
+        assert self.survey.look(self.peak)[1] - self.survey.look(peak)[1] < 3e-7
+        return peak
+
     def notes(self):
-        notes = {second: [] for second in [*self.marks, self.peak, *dict(self.stretches)]}
+        peak = self.shown_peak()
+        notes = {second: [] for second in [*self.marks, peak, *dict(self.stretches)]}
         notes[self.rise].append("rises")
-        notes[self.peak].append("highest")
+        notes[peak].append("highest")
         for start, end in self.stretches:
             words = f"{self.sight(start)} for {end - start} s"
             if self.sight(start) == "blocked":
                 names = (self.survey.roof(self.survey.look(s)[0])[1] for s in range(start, end))
                 names = ", ".join(dict.fromkeys(filter(None, names)))
                 words += f" by {names}" if names else ""
-                if start < self.peak < end:
-                    notes[self.peak].append("blocked")
+                if start < peak < end:
+                    notes[peak].append("blocked")
             notes[start].append(words)
 
         notes[self.end] = ["sets"]
@@ -127,9 +145,12 @@ class Card:
         assert all(distance_to_line(on_disc(b, 0), horizon) < 0.2 for b in range(5, 360, 30))
         for bearing, elevation, _ in self.survey.readings:
             assert distance_to_line(on_disc(bearing, elevation), roofs) < 0.1, bearing
+
+        # The outline is straight for up to a degree. If it climbs from the rim to the zenith in
+        # that, it's 1.18 pixels from the true curve, and rounding adds a little.
         for bearing in range(0, 360, 7):
             point = on_disc(bearing, self.survey.roof(bearing)[0])
-            assert distance_to_line(point, roofs) < 1, bearing
+            assert distance_to_line(point, roofs) < 1.25, bearing
 
     def check_timeline(self):
         def is_at(x, second):

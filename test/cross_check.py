@@ -5,9 +5,12 @@ import datetime
 import os
 import random
 import subprocess
+from collections import Counter
+from concurrent.futures import ProcessPoolExecutor
+from math import degrees
 
 from card_check import Card
-from sky_model import Survey
+from sky_model import Survey, sidereal_angle
 
 
 def usual_survey(rng):
@@ -23,18 +26,73 @@ def usual_survey(rng):
     return Survey(given, start, 12 * 3600, zone, required, readings)
 
 
-def check(folder, survey):
-    with open("roof.csv", "w", encoding="utf-8", newline="") as file:
-        csv.writer(file).writerows([("bearing", "elevation", "name"), *survey.readings])
+def odd_skyline(rng):
+    """Has walls, masts, gaps down to the horizon, and north as both 0 and 360."""
+    bearings = {rng.randrange(3600) / 10 for _ in range(rng.choice([1, 2, 5, 20, 60]))}
+    bearings |= set(rng.choice([[], [], [0], [360], [0, 360]]))
+    tallest = rng.choice([10, 30, 60])
 
-    listing = subprocess.check_output(
+    def reading(bearing):
+        elevation = rng.choices([0, 90, round(rng.uniform(0, tallest), 1)], [3, 1, 16])[0]
+        return bearing, elevation, rng.choice(["", "", "Library", "Hall, east", "Ngöng", '"A" & <B>'])
+
+    most = 1 if len(bearings) == 1 else 3
+    return [reading(b) for b in sorted(bearings) for _ in range(rng.randint(1, most))]
+
+
+def odd_survey(rng, lowest, highest, span):
+    """Draws from the whole range of each option, and leans towards its ends."""
+    def within(low, high, *others):
+        return rng.choice([low, high, *others]) if rng.random() < 0.25 else rng.uniform(low, high)
+
+    given = dict(altitude=within(lowest, highest), inclination=within(0, 180, 90),
+                 node=within(-360, 360), phase=within(-360, 360),
+                 latitude=within(-90, 90, 0), longitude=within(-180, 180),
+                 height=within(-500, 9000), declination=within(-180, 180, 0))
+    if highest < 2000:  # A low satellite is only seen from under its orbit.
+        given["latitude"] *= min(given["inclination"], 180 - given["inclination"]) / 90
+
+    start = int(within(-62_000_000_000, 253_000_000_000, -3600, 1_800_000_000))
+    zone = datetime.timezone(datetime.timedelta(minutes=rng.randrange(-1439, 1440)))
+    return Survey(given, start, span, zone, rng.choice([1, 30, 120, 600]), odd_skyline(rng))
+
+
+def circling_survey(rng):
+    """From the far north, a distant satellite goes round the sky for days before it sets."""
+    survey = odd_survey(rng, 250_000, 250_000, 3600)
+    survey.given.update(inclination=60, phase=90, latitude=80)
+    return survey
+
+
+def hovering_survey(rng):
+    """A geostationary satellite hangs over the station."""
+    survey = odd_survey(rng, 35_786, 35_786, 3600)
+    node = degrees(sidereal_angle(survey.start))
+    survey.given.update(inclination=0, node=node, phase=0, latitude=0, longitude=0)
+    return survey
+
+
+def check(job):
+    folder, survey, first_reading = job
+    readings = survey.readings[first_reading:] + survey.readings[:first_reading]
+    with open(f"{folder}.csv", "w", encoding="utf-8", newline="") as file:
+        csv.writer(file).writerows([("bearing", "elevation", "name"), *readings])
+
+    run = subprocess.run(
         [os.environ["PROGRAM"], *(f"--{name}={value}" for name, value in survey.given.items()),
          "--start", survey.local(survey.start).isoformat(), "--span", f"{survey.span}s",
-         "--min-clear", f"{survey.required}s", "--skyline", "roof.csv", "--out", folder],
-        encoding="utf-8")
+         "--min-clear", f"{survey.required}s", "--skyline", f"{folder}.csv", "--out", folder],
+        capture_output=True, encoding="utf-8")
 
-    lines, cards, midnights = [], {}, 0
-    for rise, sights in survey.passes():
+    passes = survey.passes()
+    if passes is None:
+        assert run.returncode == 2 and "no whole pass" in run.stderr, (folder, run)
+        assert run.stdout == "" and not os.path.exists(folder), folder
+        return Counter(refusals=1)
+
+    assert (run.returncode, run.stderr) == (0, ""), (folder, run)
+    lines, cards, counts = [], {}, Counter(passes=len(passes))
+    for rise, sights in passes:
         longest = max(map(len, sights.split("#")))
         first, last = survey.local(rise), survey.local(rise + len(sights))
         days = (last.date() - first.date()).days
@@ -42,13 +100,13 @@ def check(folder, survey):
         if longest >= survey.required:
             name = f"pass-{first.date()}-{first:%H%M%S}.svg"
             cards[name] = Card(f"{folder}/{name}", survey, rise, sights, peak)
-            midnights += days > 0
+            counts.update(cards=1, across_midnight=int(days > 0), over_a_day=int(days > 1))
         lines.append(f"{first.date()} {first:%T} {last:%T}{f'+{days}d' if days else ''}"
                      f" {round(survey.look(peak)[1])}° {len(sights)} s {sights.count('o')} s"
                      f" {sights.count('#')} s {longest} s"
                      f" {len(cards) if longest >= survey.required else 'none'}")
 
-    listed = [" ".join(line.split()) for line in listing.splitlines() if line[4:5] == "-"]
+    listed = [" ".join(line.split()) for line in run.stdout.splitlines() if line[4:5] == "-"]
     assert listed == lines, (folder, listed, lines)
     assert sorted(os.listdir(folder)) == list(cards), folder
     for number, (name, card) in enumerate(cards.items(), 1):
@@ -57,10 +115,36 @@ def check(folder, survey):
         except Exception as error:
             raise AssertionError(f"{folder}/{name} is wrong, for {survey}") from error
 
-    return len(lines), len(cards), midnights
+    return counts
 
 
-counts = [check(f"usual{seed}", usual_survey(random.Random(seed))) for seed in range(40)]
-passes, cards, midnights = map(sum, zip(*counts))
-print(f"{passes} passes, {cards} cards, {midnights} across midnight")
-assert passes > cards > 50 and midnights > 0
+# Each kind of survey, how many are drawn, and what they have to include for the test to mean much.
+KINDS = {
+    "circling": (circling_survey, 1, Counter(over_a_day=1)),
+    "hovering": (hovering_survey, 1, Counter(refusals=1)),
+    "far": (lambda rng: odd_survey(rng, 60_000, 1_500_000, 12 * 3600), 12, Counter(cards=4)),
+    "high": (lambda rng: odd_survey(rng, 20_000, 60_000, 12 * 3600), 8, Counter(cards=4)),
+    "middle": (lambda rng: odd_survey(rng, 1500, 20_000, 6 * 3600), 15, Counter(cards=10)),
+    "low": (lambda rng: odd_survey(rng, 100, 1500, 6 * 3600), 30, Counter(cards=25)),
+    "lowest": (lambda rng: odd_survey(rng, 100, 200, 6 * 3600), 20, Counter(cards=10)),
+    "usual": (usual_survey, 40, Counter(cards=51, across_midnight=1)),
+}
+
+if __name__ == "__main__":
+    with ProcessPoolExecutor(4) as pool:
+        results = {}
+        for kind, (draw, count, _) in KINDS.items():
+            jobs = []
+            for seed in range(count):
+                rng = random.Random(seed if kind == "usual" else f"{kind}{seed}")
+                survey = draw(rng)
+                first_reading = 0 if kind == "usual" else rng.randrange(len(survey.readings))
+                jobs.append((f"{kind}{seed}", survey, first_reading))
+            results[kind] = pool.map(check, jobs)
+
+        totals = {kind: sum(counts, Counter()) for kind, counts in results.items()}
+
+    for kind, (_, _, least) in KINDS.items():
+        print(kind, dict(totals[kind]))
+        assert totals[kind] >= least, kind
+    assert totals["usual"]["passes"] > totals["usual"]["cards"]

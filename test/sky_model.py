@@ -8,14 +8,18 @@ import dataclasses
 import datetime
 import functools
 import itertools
+import re
 from math import acos, asin, atan, atan2, cos, degrees, hypot, radians, sin, sqrt, tan
 
 EQUATOR_KM, POLE_KM = 6378.137, 6356.752314245
+OVERRUN = 7 * 86400
 
 
 def sidereal_angle(second):
+    # The IAU's rate ends in .812866. The program's is rounded, which comes to a metre by the year
+    # 9000, and that's enough to tip a rounded range. So this one has the same rounding.
     centuries = (second / 86400 - 10957.5) / 36525
-    return radians((67310.54841 + (876600 * 3600 + 8640184.812866) * centuries) % 86400 / 240)
+    return radians((67310.54841 + (876600 * 3600 + 8640184.812898) * centuries) % 86400 / 240)
 
 
 @dataclasses.dataclass
@@ -84,12 +88,23 @@ class Survey:
         return "." if elevation <= 0 else "o" if elevation > self.roof(bearing)[0] else "#"
 
     def passes(self):
-        """Returns each pass's rise, with an `o` for each clear second and a `#` for each other."""
-        seconds = range(self.start - 3000, self.start + self.span + 3000)
-        sights = [(second, self.sight(second)) for second in seconds]
-        runs = [list(run) for up, run in itertools.groupby(sights, lambda s: s[1] != ".") if up]
-        return [(run[0][0], "".join(mark for _, mark in run))
-                for run in runs if run[-1][0] >= self.start and run[0][0] < self.start + self.span]
+        """Returns each pass's rise, with an `o` for each clear second and a `#` for each other.
+        Returns None if the satellite stays up for too long beyond the search."""
+        def while_up(edge, step):
+            seconds = range(edge, edge + step * (OVERRUN + 2), step)
+            return "".join(itertools.takewhile(lambda sight: sight != ".", map(self.sight, seconds)))
+
+        # Each of these begins with the search's own first or last second.
+        before = while_up(self.start, -1)[1:]
+        if len(before) > OVERRUN:
+            return None
+        after = while_up(self.start + self.span - 1, 1)[1:]
+        if len(after) > OVERRUN:
+            return None
+
+        during = "".join(map(self.sight, range(self.start, self.start + self.span)))
+        return [(self.start - len(before) + found.start(), found.group())
+                for found in re.finditer("[o#]+", before[::-1] + during + after)]
 
 
 def seen_from(latitude, hour, north):
