@@ -155,6 +155,13 @@ pub spec fn is_faithful(pass: Pass, sight_at: pure fn(Int) -> Sight) -> Bool {
   }
 }
 
+// The satellite is above the horizon from `first` to `last`, including both.
+pub spec fn stays_up(first: Int, last: Int, sight_at: pure fn(Int) -> Sight) -> Bool {
+  every second: Int {
+    if first <= second <= last { sight_at(second) != :below_horizon }
+  }
+}
+
 // Returns each pass that has a second in `from..to`. A pass is followed for up to `overrun`
 // seconds beyond either end, so that it's whole.
 pub fn find(
@@ -164,6 +171,11 @@ pub fn find(
   sight_at: pure fn(Int) -> Sight,
 ) -> List<Pass> {
   require from < to
+
+  // A search is only refused if a pass outlasts the overrun.
+  claim if fails {
+    stays_up(from - overrun - 1, from, sight_at) or stays_up(to - 1, to + overrun, sight_at)
+  }
 
   // Each pass is whole, and is recorded as it's seen.
   claim if succeeds {
@@ -181,7 +193,9 @@ pub fn find(
   }
 
   claim if succeeds {
-    every pass in result { pass.rise < to and pass.set > from }
+    every pass in result {
+      from - overrun <= pass.rise < to and from < pass.set <= to + overrun
+    }
   }
 
   var passes = List<Pass>()
@@ -209,7 +223,12 @@ pub fn find(
 
 // Returns the rise of the pass that's under way at `from`.
 fn rise_before(from: Int, earliest: Int, sight_at: pure fn(Int) -> Sight) -> Int {
-  claim if succeeds { result <= from and sight_at(result - 1) == :below_horizon }
+  proved require earliest <= from and sight_at(from) != :below_horizon
+  claim if fails { stays_up(earliest - 1, from, sight_at) }
+  claim if succeeds {
+    earliest <= result <= from and sight_at(result - 1) == :below_horizon
+  }
+
   claim if succeeds {
     every second in result..from { sight_at(second) != :below_horizon }
   }
@@ -224,9 +243,10 @@ fn rise_before(from: Int, earliest: Int, sight_at: pure fn(Int) -> Sight) -> Int
 }
 
 fn follow(rise: Int, latest: Int, sight_at: pure fn(Int) -> Sight) -> Pass {
-  proved require sight_at(rise) != :below_horizon
+  proved require rise <= latest and sight_at(rise) != :below_horizon
+  claim if fails { stays_up(rise, latest, sight_at) }
   claim if succeeds {
-    result.rise == rise and sight_at(result.set) == :below_horizon
+    result.rise == rise and result.set <= latest and sight_at(result.set) == :below_horizon
   }
 
   claim if succeeds { is_faithful(result, sight_at) }
@@ -234,6 +254,7 @@ fn follow(rise: Int, latest: Int, sight_at: pure fn(Int) -> Sight) -> Pass {
   var stretches = List<Stretch>(), next = rise
   while sight_at(next) != :below_horizon {
     invariant fills(stretches, rise, next)
+    invariant next <= latest and stays_up(rise, next - 1, sight_at)
     invariant if stretches.last() is some(last) { sight_at(next) != last.sight() }
 
     // What's been recorded so far is what was seen.
@@ -244,7 +265,8 @@ fn follow(rise: Int, latest: Int, sight_at: pure fn(Int) -> Sight) -> Pass {
     start = next
     sight = sight_at(start)
     while sight_at(next) == sight {
-      invariant start <= next and every second in start..next { sight_at(second) == sight }
+      invariant start <= next <= latest
+        and every second in start..next { sight_at(second) == sight }
 
       if next >= latest { fail EndlessPass {} }
       next += 1

@@ -12,6 +12,34 @@ pub data Search { sky: Sky, zone: Zone, from: Second, to: Second, required: Requ
   where from < to
 
 pub fn Search.find_passes(self) -> List<Pass> {
+  // These say of the real sky and the search's own ends what `passes.find` says of any.
+  claim if succeeds {
+    every pass in result {
+      passes.is_whole(pass, second => @sky.sight_at(second))
+        and passes.is_faithful(pass, second => @sky.sight_at(second))
+        and pass.rise < @to
+        and pass.set > @from
+    }
+  }
+
+  claim if succeeds { passes.is_in_order(result) }
+  claim if succeeds {
+    every second in @from..@to {
+      @sky.sight_at(second) == :below_horizon
+        or any pass in result { pass.rise <= second < pass.set }
+    }
+  }
+
+  // It's refused if, and only if, the satellite stays up for over a week beyond one end.
+  claim if succeeds {
+    every pass in result { @from - 604_800 <= pass.rise and pass.set <= @to + 604_800 }
+  }
+
+  claim if fails {
+    passes.stays_up(@from - 604_801, @from, second => @sky.sight_at(second))
+      or passes.stays_up(@to - 1, @to + 604_800, second => @sky.sight_at(second))
+  }
+
   passes.find(@from, @to, overrun_days * 86_400, second => @sky.sight_at(second))
 }
 
