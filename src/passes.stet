@@ -89,6 +89,17 @@ pub fn usable(passes: [Pass], required: Required) -> List<Pass> {
   passes.filter(pass => pass.is_usable(required))
 }
 
+// A usable pass comes after just the usable ones that are before it.
+pub proof fn place_among_usable(passes: [Pass], required: Required, at: Int) {
+  require 0 <= at < passes.size
+  claim if passes[at].is_usable(required) {
+    usable(passes, required).get(passes[..at].count(pass => pass.is_usable(required))) == passes[at]
+  }
+
+  filter_join(passes[..at], passes[at..], pass => pass.is_usable(required))
+  filter_join([passes[at]], passes[at + 1..], pass => pass.is_usable(required))
+}
+
 // Whoever holds a card gets the required time with nothing in the way.
 pub proof fn usable_passes_stay_clear(
   pass: Pass,

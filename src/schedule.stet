@@ -45,26 +45,31 @@ pub fn Search.find_passes(self) -> List<Pass> {
 
 // Lists every pass, so that the students can see which ones just missed a card.
 pub fn Search.listing(self, found: [Pass]) -> Text {
+  // Each pass gets one row, in order.
+  claim before Search.row(_, pass, _) { found.get(Search.row.calls.size) == pass }
+  claim Search.row.calls.size == found.size
+
+  // A row's number is its pass's place among the usable ones, which is the number on its card.
+  claim before Search.row(_, pass, card) {
+    match card {
+      some(number) => passes.usable(found, @required).get(number - 1) == pass
+      none => not pass.is_usable(@required)
+    }
+  }
+
   if found.is_empty() { return "The satellite doesn't rise in that time.\n" }
 
   var rows: List<List<Text>> = [
     ["Date", "Rise", "Set", "Peak", "Length", "Clear", "Blocked", "Unbroken", "Card"],
   ]
   var cards = 0
-  for pass in found {
+  for at, pass in found {
+    invariant cards == found[..at].count(earlier => earlier.is_usable(@required))
+
+    proof passes.place_among_usable(found, @required, at)
     is_usable = pass.is_usable(@required)
     if is_usable { cards += 1 }
-    rows.push([
-      "{@zone.date(pass.rise)}",
-      @zone.time(pass.rise),
-      @zone.time_since(pass.rise, pass.set),
-      "{@sky.look_at(@sky.peak_of(pass)).whole_elevation()}°",
-      "{pass.seconds()} s",
-      "{pass.clear_seconds()} s",
-      "{pass.blocked_seconds()} s",
-      "{pass.longest_clear()} s",
-      if is_usable { "{cards}" } else { "none" },
-    ])
+    rows.push(@row(pass, if is_usable { cards } else { none }))
   }
 
   columns =
@@ -74,4 +79,18 @@ pub fn Search.listing(self, found: [Pass]) -> Text {
     {cards.with_noun("card", "cards")} from {found.size.with_noun("pass", "passes")}. A card needs {@required} s clear without a break. Times are {@zone.name()}.
 
     """
+}
+
+fn Search.row(self, pass: Pass, card: Int?) -> List<Text> {
+  [
+    "{@zone.date(pass.rise)}",
+    @zone.time(pass.rise),
+    @zone.time_since(pass.rise, pass.set),
+    "{@sky.look_at(@sky.peak_of(pass)).whole_elevation()}°",
+    "{pass.seconds()} s",
+    "{pass.clear_seconds()} s",
+    "{pass.blocked_seconds()} s",
+    "{pass.longest_clear()} s",
+    if card is some(number) { "{number}" } else { "none" },
+  ]
 }
