@@ -11,8 +11,29 @@ pub fn save(folder: Path, search: Search, found: [Pass], may_replace: Bool) {
   // No card is drawn for a pass that's too short of clear time.
   claim before card.draw(_, pass, _, _) { pass.is_usable(search.required) }
 
-  // Nothing is deleted unless the user asked for that.
+  // The usable passes are saved in order, each once, and numbered from 1.
+  claim before save_card(into, of, pass, number, total) {
+    identical(into, folder)
+      and identical(of, search)
+      and number == save_card.calls.size + 1
+      and total == passes.usable(found, search.required).size
+      and passes.usable(found, search.required).get(number - 1) == pass
+  }
+
+  // None is left out, unless the call fails.
+  claim if succeeds {
+    save_card.calls.size == passes.usable(found, search.required).size and save_card never failed
+  }
+
+  // Nothing is deleted unless the user asked for that, and then only old cards.
   claim if not may_replace { io.remove never called }
+  claim before io.remove(path, _) {
+    save_card never called
+      and any card.is_file_name(name) returned true { identical(path, path_in(folder, name)) }
+  }
+
+  // There's no other way to lose a file, such as a rename or the removal of a whole folder.
+  claim never uses files except [files.read, io.make_folders, io.lock, io.remove, save_card]
 
   io.make_folders(folder)
   _lock = io.lock("{folder}/")
@@ -21,12 +42,25 @@ pub fn save(folder: Path, search: Search, found: [Pass], may_replace: Bool) {
   for name in io.list_names(folder) {
     if not card.is_file_name(name) { continue }
     if not may_replace { fail HasEarlierCards {} }
-    io.remove("{folder}/{name}")
+    io.remove(path_in(folder, name))
   }
 
   usable = passes.usable(found, search.required)
-  for index, pass in usable {
-    svg = card.draw(search, pass, index + 1, usable.size)
-    io.save("{folder}/{card.file_name(pass, search.zone)}", svg)
-  }
+  for index, pass in usable { save_card(folder, search, pass, index + 1, usable.size) }
 }
+
+fn save_card(folder: Path, search: Search, pass: Pass, number: Int, total: Int) {
+  // What's saved is this pass's card, under this pass's name.
+  claim before io.save(path, contents, _) {
+    identical(path, path_in(folder, card.file_name(pass, search.zone)))
+      and contents == card.draw(search, pass, number, total).bytes
+  }
+
+  claim if succeeds { io.save returned _ }
+  claim never uses files except [io.save]
+
+  svg = card.draw(search, pass, number, total)
+  io.save(path_in(folder, card.file_name(pass, search.zone)), svg)
+}
+
+fn path_in(folder: Path, name: Str) -> Path { "{folder}/{name}" }

@@ -5,8 +5,12 @@ import io
 import system
 import ./card_folder { HasEarlierCards }
 import ./options { Options }
-import ./schedule
+import ./passes { Pass }
+import ./schedule { Search }
 import ./skyline { Skyline }
+
+// So the claims of `run` cover all that the program does to files.
+claim never uses files except [run]
 
 // Each case holds the message for the user.
 type Failure = bad_input(Text) | not_written(Text)
@@ -16,8 +20,32 @@ fn read_skyline(path: Path, name: Str) -> Skyline {
   skyline.parse(text) catch e { fail Failure.bad_input("{name}: {e}") }
 }
 
+spec fn was_found(search: Search, found: [Pass]) -> Bool {
+  any Search.find_passes(searched) returned answer {
+    identical(searched, search) and answer == found
+  }
+}
+
 fn run(given: Options) {
   claim if not given.replace { io.remove never called }
+  claim never uses files except [files.read, card_folder.save]
+
+  // There's one search, for the time that was asked for.
+  claim Search.find_passes.calls.size <= 1
+  claim before Search.find_passes(search) {
+    search.from == given.start.second
+      and search.to == given.start.second + given.span.seconds()
+      and search.required == given.min_clear.seconds()
+      and search.zone == given.start.zone
+  }
+
+  // The cards and the list are both of just the passes that it found.
+  claim before card_folder.save(_, search, found, _) { was_found(search, found) }
+  claim before Search.listing(search, found) { was_found(search, found) }
+  claim if succeeds and given.out is not none { card_folder.save returned _ }
+  claim if succeeds {
+    any Search.listing(_, _) returned listing { io.printed() == listing.bytes }
+  }
 
   search = given.search(read_skyline(given.skyline.path(), given.skyline.text()))
   found = search.find_passes() catch _ {

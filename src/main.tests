@@ -1,5 +1,7 @@
 // These tests run the real main on a simulated machine.
-import server/scenarios { CommandResult, check_concurrent, read_file, run_command, write_file }
+import server/scenarios {
+  CommandResult, check_concurrent, read_file, run_command, set_disk_fault, write_file,
+}
 
 // The satellite flies east along the equator, and is overhead at midnight. It comes round again
 // every 6,077 seconds. A later option overrides an earlier one.
@@ -129,6 +131,14 @@ test "a folder that can't be made is reported" with scenarios {
   })
 }
 
+test "a card that can't be saved is reported, and no list promises it" with scenarios {
+  with_tool(() => {
+    set_disk_fault(each(:full, :error))
+    result = run_command("{overhead} --out cards")
+    expect (result.exit_code, result.stdout) == (3, "")
+  })
+}
+
 test "earlier cards are kept unless --replace is given" with scenarios {
   with_tool(() => {
     expect run_command("{overhead} --out cards").exit_code == 0
@@ -157,4 +167,22 @@ test "two runs at once don't mix their cards" with scenarios {
       "{overhead} --span 1m --phase 2 --out cards {each("--replace", "")}",
     )
   )
+}
+
+// The new run's cards have other names, so old ones that were left behind would show.
+test "a run that's interrupted leaves no mixture, and no part of a card" with scenarios {
+  new_cards = ["cards/pass-2027-01-06-235316.svg", "cards/pass-2027-01-07-013433.svg"]
+  with_tool(() => {
+    expect run_command("{overhead} --out cards").exit_code == 0
+    var exit_code = 0
+    simulate(() => {
+      exit_code = run_command("{overhead} --phase 2 --out cards --replace").exit_code
+    })
+
+    old_left = [first_card, second_card].count(path => read_file(path) is not none)
+    saved = new_cards.filter_map(path => read_file(path))
+    expect old_left == 0 or saved.is_empty()
+    expect saved.all(svg => svg.ends_with("</svg>\n"))
+    if exit_code == 0 { expect (old_left, saved.size) == (0, 2) }
+  })
 }
