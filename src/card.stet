@@ -4,7 +4,7 @@ import vectors { vec2 }
 import ./disc
 import ./drawing { circle, group, path, rectangle, text }
 import ./ground_map
-import ./local_time { Zone, ZonedTime }
+import ./local_time { Zone, ZonedTime, is_in_calendar }
 import ./passes { Pass }
 import ./pointing { Row }
 import ./schedule { Search }
@@ -27,8 +27,11 @@ const note_characters = 32
 const weekdays = ["Monday", "Tuesday", "Wednesday", "Thursday", "Friday", "Saturday", "Sunday"]
 
 // The names sort in time order, as in pass-2027-01-07-235512.svg.
-pub fn file_name(pass: Pass, zone: Zone) -> Text {
-  "pass-{zone.date(pass.rise)}-{zone.time(pass.rise).replace(":", "")}.svg"
+pub fn file_name(pass: Pass, zone: Zone) -> Text { "pass-{zone.stamp(pass.rise)}.svg" }
+
+pub proof fn names_differ(first: Pass, second: Pass, zone: Zone) {
+  require is_in_calendar(first.rise), is_in_calendar(second.rise), first.rise != second.rise
+  claim file_name(first, zone) != file_name(second, zone)
 }
 
 pub fn is_file_name(name: Str) -> Bool {

@@ -2,12 +2,15 @@
 // left from another orbit or skyline would send the students out for nothing.
 import io
 import ./card
+import ./local_time { is_in_calendar }
 import ./passes { Pass }
 import ./schedule { Search }
 
 pub data HasEarlierCards {}
 
 pub fn save(folder: Path, search: Search, found: [Pass], may_replace: Bool) {
+  proved require passes.is_in_order(found) and every pass in found { is_in_calendar(pass.rise) }
+
   // No card is drawn for a pass that's too short of clear time.
   claim before card.draw(_, pass, _, _) { pass.is_usable(search.required) }
 
@@ -18,6 +21,13 @@ pub fn save(folder: Path, search: Search, found: [Pass], may_replace: Bool) {
       and number == save_card.calls.size + 1
       and total == passes.usable(found, search.required).size
       and passes.usable(found, search.required).get(number - 1) == pass
+  }
+
+  // No card is saved over another.
+  claim before save_card(_, _, pass, _, _) {
+    every save_card(_, _, earlier, _, _) returned _ {
+      card.file_name(earlier, search.zone) != card.file_name(pass, search.zone)
+    }
   }
 
   // None is left out, unless the call fails.
@@ -46,7 +56,17 @@ pub fn save(folder: Path, search: Search, found: [Pass], may_replace: Bool) {
   }
 
   usable = passes.usable(found, search.required)
-  for index, pass in usable { save_card(folder, search, pass, index + 1, usable.size) }
+  for index, pass in usable {
+    invariant every save_card(_, _, earlier, _, _) returned _ { usable[..index].has(earlier) }
+
+    prove every earlier in usable[..index] {
+      card.file_name(earlier, search.zone) != card.file_name(pass, search.zone)
+    } by {
+      card.names_differ(earlier, pass, search.zone)
+    }
+
+    save_card(folder, search, pass, index + 1, usable.size)
+  }
 }
 
 fn save_card(folder: Path, search: Search, pass: Pass, number: Int, total: Int) {

@@ -47,6 +47,31 @@ pub fn Zone.time(self, second: Int) -> Text {
   "{@minute(second)}:{second.floor_mod(60).zero_pad(2)}"
 }
 
+// The starts of the years 0 and 10000, less a day for the offset. Beyond them, dates are all alike.
+pub spec fn is_in_calendar(second: Int) -> Bool { -62_167_132_800 <= second < 253_402_214_400 }
+
+// As in 2027-01-07-235807.
+pub fn Zone.stamp(self, second: Int) -> Text {
+  // A stamp says which second it's of, so no two are the same.
+  claim if is_in_calendar(second) { read_stamp(result.bytes) == second + @offset * 60 }
+
+  since_midnight = (second + @offset * 60).floor_mod(86_400)
+  digits = since_midnight / 3600 * 10_000 + since_midnight / 60 % 60 * 100 + since_midnight % 60
+  date = @date(second)
+  proof time.date_round_trip_from_day((second + @offset * 60).floor_div(86_400))
+  proof time.date_text_round_trip(date, [])
+  proof int_reads_back(digits, 6)
+  "{date}-{digits.zero_pad(6)}"
+}
+
+// Returns the seconds since 1970 began on the local clock.
+pub spec fn read_stamp(stamp: [u8]) -> Int? {
+  if stamp.size < 11 { return none }
+  date = try time.parsed_date(stamp[..10])
+  digits = try parsed_int(stamp[11..])
+  time.epoch_day(date) * 86_400 + digits / 10_000 * 3600 + digits / 100 % 100 * 60 + digits % 100
+}
+
 // Like `time`, but says how many midnights have gone by, as in 00:03:10+1d.
 pub fn Zone.time_since(self, first: Int, second: Int) -> Text {
   @time(second) + @days_since(first, second)

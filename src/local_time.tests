@@ -14,3 +14,10 @@ test "midnight is the local one" {
   expect nairobi.time_since(0, midnight) == "00:00:00+1d"
   expect "{nairobi.date(midnight)}" == "1970-01-02"
 }
+
+test "stamps sort in time order" (offset: time.Offset, second: i32, gap: u16) {
+  zone = Zone { offset }
+  expect zone.stamp(second) < zone.stamp(Int(second) + 1 + gap)
+}
+
+expect Zone { offset: -210 }.stamp(7) == "1969-12-31-203007"
