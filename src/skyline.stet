@@ -8,12 +8,24 @@ type Elevation = F64 where 0.0 <= it <= 90.0, "has to be from 0 to 90"
 data Reading { bearing: Bearing, elevation: Elevation, name: Text? }
 Reading is csv.Csv
 
+// How far clockwise a bearing is from the first reading, in degrees.
+type Turn = F64 where 0.0 <= it < 360.0
+
 // `turn` is how far clockwise the corner is from the first one, in degrees.
-type Corner { turn: F64, elevation: F64, name: Text? }
+type Corner { turn: F64, elevation: Elevation, name: Text? }
 
 // The outline runs straight from corner to corner. The last corner is the first again, at a turn
 // of 360.
-pub type Skyline { first_bearing: F64, corners: List<Corner> } where corners.size >= 2
+pub type Skyline { first_bearing: Bearing, corners: List<Corner> }
+  claim @corners.size >= 2
+    and goes_clockwise(@corners)
+    and @corners[@corners.size - 1].turn == 360.0
+
+spec fn goes_clockwise(corners: [Corner]) -> Bool {
+  corners.size > 0 and corners[0].turn == 0.0 and every later in 0..corners.size {
+    every earlier in 0..=later { corners[earlier].turn <= corners[later].turn }
+  }
+}
 
 pub type Problem = no_readings | not_clockwise(line: Int)
 
@@ -35,11 +47,16 @@ pub fn parse(text: Str) -> Skyline {
 
   first = reader.decode<Reading>(options)
   var corners: List<Corner> = [first.corner_at(0.0)]
-  var previous: F64 = first.bearing, laps = 0.0
+  var previous: Bearing = first.bearing, laps = 0
   while reader.next() {
+    invariant 0 <= laps <= 2
+    invariant goes_clockwise(corners) and corners[corners.size - 1].turn <= 360.0
+    invariant corners[corners.size - 1].turn == turn_between(first.bearing, previous, laps)
+
     reading = reader.decode<Reading>(options)
-    if reading.bearing < previous { laps += 1.0 }
-    turn = reading.bearing - first.bearing + 360.0 * laps
+    proof turns_grow(first.bearing, previous, reading.bearing, laps)
+    if reading.bearing < previous { laps += 1 }
+    turn = turn_between(first.bearing, reading.bearing, laps)
     if turn > 360.0 { fail Problem.not_clockwise(reader.line) }
     corners.push(reading.corner_at(turn))
     previous = reading.bearing
@@ -49,27 +66,76 @@ pub fn parse(text: Str) -> Skyline {
   Skyline { first_bearing: first.bearing, corners }
 }
 
+// `laps` is how many times north was passed on the way. Both branches are the same sum, written so
+// that the prover can follow its rounding across north.
+fn turn_between(first: Bearing, bearing: Bearing, laps: Int) -> F64 {
+  if laps == 0 { bearing - first } else { 360.0 * F64(laps) - (first - bearing) }
+}
+
+// Rounding never puts a reading before the one that it follows.
+proof fn turns_grow(first: Bearing, previous: Bearing, next: Bearing, laps: Int) {
+  require 0 <= laps <= 2
+  claim if previous <= next {
+    turn_between(first, previous, laps) <= turn_between(first, next, laps)
+  } by {
+    cases laps
+  }
+
+  claim turn_between(first, previous, laps) <= turn_between(first, next, laps + 1)
+      or turn_between(first, previous, laps) > 360.0 by {
+    cases laps
+  }
+
+  claim turn_between(first, next, 3) > 360.0
+}
+
 fn Reading.corner_at(self, turn: F64) -> Corner {
   Corner { turn, elevation: @elevation, name: @name }
 }
 
 // Exactly on a wall or a mast, this is the elevation of its top.
-pub fn Skyline.elevation_at(self, bearing: F64) -> F64 {
-  turn = @turn_to(bearing)
-  at = @corner_before(turn)
-  left = @corners[at]
-  right = @corners[at + 1]
-  if turn > left.turn {
-    share = (turn - left.turn) / (right.turn - left.turn)
-    return left.elevation + (right.elevation - left.elevation) * share
+pub fn Skyline.elevation_at(self, bearing: F64) -> F64 { @elevation_after(@turn_to(bearing)) }
+
+fn Skyline.elevation_after(self, turn: Turn) -> F64 {
+  // A building is never taken for lower than both of the readings beside it, or for higher.
+  claim every at in 1..@corners.size {
+    (left, right) = (@corners[at - 1], @corners[at])
+    if left.turn < turn < right.turn { is_between(result, left, right) }
   }
 
-  var top = left.elevation
+  // Nor is it taken for lower than any reading at this very bearing.
+  claim every corner in @corners {
+    if corner.is_at(turn) { result >= corner.elevation }
+  }
+
+  at = @corner_before(turn)
+  left = @corners[at]
+  if turn > left.turn { return slope_at(left, @corners[at + 1], turn) }
+
+  var top: F64 = left.elevation
   for corner in @corners {
-    if corner.turn.floor_mod(360.0) == turn { top = max(top, corner.elevation) }
+    if corner.is_at(turn) { top = max(top, corner.elevation) }
   }
 
   top
+}
+
+fn Corner.is_at(self, turn: Turn) -> Bool { @turn == turn or (@turn == 360.0 and turn == 0.0) }
+
+fn slope_at(left: Corner, right: Corner, turn: Turn) -> F64 {
+  proved require 0.0 <= left.turn < turn < right.turn <= 360.0
+  claim is_between(result, left, right)
+
+  share = (turn - left.turn) / (right.turn - left.turn)
+  prove 0.0 <= share <= 1.0
+  left.elevation + (right.elevation - left.elevation) * share
+}
+
+// This leaves a billionth of a degree for rounding.
+spec fn is_between(elevation: F64, left: Corner, right: Corner) -> Bool {
+  min(left.elevation, right.elevation) - 1e-9
+    <= elevation
+    <= max(left.elevation, right.elevation) + 1e-9
 }
 
 pub fn Skyline.name_at(self, bearing: F64) -> Text? {
@@ -112,8 +178,11 @@ pub fn Skyline.landmarks(self) -> List<(Text, F64)> {
   found
 }
 
-fn Skyline.turn_to(self, bearing: F64) -> F64 { (bearing - @first_bearing).floor_mod(360.0) }
+fn Skyline.turn_to(self, bearing: F64) -> Turn { (bearing - @first_bearing).floor_mod(360.0) }
 
-fn Skyline.corner_before(self, turn: F64) -> Int {
+fn Skyline.corner_before(self, turn: Turn) -> Int {
+  claim 0 <= result < @corners.size - 1
+  claim @corners[result].turn <= turn < @corners[result + 1].turn
+
   @corners.partition_point(corner => corner.turn <= turn) - 1
 }

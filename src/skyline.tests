@@ -69,6 +69,28 @@ test "it doesn't matter where the survey starts" (
   }
 }
 
+// So few bearings make many walls. Most of them round, and north is there as both 0 and 360.
+const few_bearings = [0.0, 0.1, 33.3, 180.7, 359.9, 360.0]
+type Few = Int where 0 <= it < 6
+
+test "the edge of a wall is as high as its top, wherever the survey starts" (
+  points: List<(Few, Height)>,
+  start: u8,
+) {
+  if points.is_empty() { return }
+
+  readings = points.sorted_by(point => point.0)
+  rows = readings.map(((which, height)) => "{few_bearings[which]},{height}\n")
+  cut = Int(start) % rows.size
+  skyline = measured(rows[cut..].join("") + rows[..cut].join(""))
+  for (which, _) in readings {
+    bearing = few_bearings[which] % 360.0
+    heights =
+      readings.filter(point => few_bearings[point.0] % 360.0 == bearing).map(point => point.1)
+    expect skyline.elevation_at(bearing) == F64(heights.max() else panic("there's this one"))
+  }
+}
+
 test "a bad survey is refused" {
   expect complaint(each("", "bearing,elevation\n")) == "there are no readings"
   expect measured("0,5\n160,5\n17,5\n180,5") fails Problem.not_clockwise(4)
