@@ -18,6 +18,8 @@ pub fn minutes_between_marks(pass_seconds: Int) -> Int {
 
 // Returns the seconds of the pass at which a watch shows a whole minute.
 pub fn marks(pass: Pass, zone: Zone) -> List<Int> {
+  claim every second in result { pass.rise <= second < pass.set and second.floor_mod(60) == 0 }
+
   step = 60 * minutes_between_marks(pass.seconds())
   first = pass.rise + (-pass.rise - 60 * zone.offset).floor_mod(step)
   var seconds = List<Int>()
@@ -34,6 +36,35 @@ pub fn mark_label(pass: Pass, zone: Zone, second: Int) -> Text {
 // There's a row for each mark, for each change between clear and blocked, and for the rise, the
 // peak and the set.
 pub fn rows(sky: Sky, pass: Pass, zone: Zone) -> List<Row> {
+  // Each row says where the satellite is, and whether it's clear, in that row's own second.
+  claim every row in result {
+    identical(row.look, sky.look_at(row.second)) and row.sight == sky.sight_at(row.second)
+  }
+
+  // The rows are in time order, and the satellite never goes behind a building without one.
+  claim every at in 1..result.size { result[at - 1].second <= result[at].second }
+  claim every stretch in pass.stretches {
+    any row in result { row.second == stretch.start }
+  }
+
+  notes = notes_by_second(sky, pass, zone)
+  unsorted = notes.map((second, words) => Row {
+    second,
+    look: sky.look_at(second),
+    sight: sky.sight_at(second),
+    note: words.join(", "),
+  })
+
+  prove every second, _ in notes {
+    any row in unsorted { row.second == second }
+  }
+
+  unsorted.sorted_by(row => row.second)
+}
+
+fn notes_by_second(sky: Sky, pass: Pass, zone: Zone) -> Map<Int, List<Text>> {
+  claim every stretch in pass.stretches { result.has(stretch.start) }
+
   var notes = Map<Int, List<Text>>()
   for second in marks(pass, zone) { notes[second] = [] }
   notes[pass.rise] = ["rises"]
@@ -47,15 +78,7 @@ pub fn rows(sky: Sky, pass: Pass, zone: Zone) -> List<Row> {
   }
 
   notes[pass.set] = ["sets"]
-
   notes
-    .map((second, words) => Row {
-      second,
-      look: sky.look_at(second),
-      sight: sky.sight_at(second),
-      note: words.join(", "),
-    })
-    .sorted_by(row => row.second)
 }
 
 fn describe(sky: Sky, stretch: Stretch) -> Text {

@@ -19,6 +19,11 @@ pub fn Sky.look_at(self, second: Int) -> Look {
 
 // A second is judged by where the satellite is as it begins.
 pub fn Sky.sight_at(self, second: Int) -> Sight {
+  // It's never called clear while it's on or behind the skyline, at the bearing that's shown.
+  claim if result == :clear {
+    @look_at(second).elevation > @skyline.elevation_at(@look_at(second).bearing)
+  }
+
   if not @station.is_above_horizon(@orbit.position_at(second)) { return :below_horizon }
   look = @look_at(second)
   if look.elevation > @skyline.elevation_at(look.bearing) { :clear } else { :blocked }
