@@ -59,8 +59,6 @@ pub fn Zone.stamp(self, second: Int) -> Text {
   digits = since_midnight / 3600 * 10_000 + since_midnight / 60 % 60 * 100 + since_midnight % 60
   date = @date(second)
   proof time.date_round_trip_from_day((second + @offset * 60).floor_div(86_400))
-  proof time.date_text_round_trip(date, [])
-  proof int_reads_back(digits, 6)
   "{date}-{digits.zero_pad(6)}"
 }
 

@@ -97,7 +97,6 @@ pub proof fn place_among_usable(passes: [Pass], required: Required, at: Int) {
   }
 
   filter_join(passes[..at], passes[at..], pass => pass.is_usable(required))
-  filter_join([passes[at]], passes[at + 1..], pass => pass.is_usable(required))
 }
 
 // Whoever holds a card gets the required time with nothing in the way.

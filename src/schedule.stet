@@ -64,6 +64,7 @@ pub fn Search.listing(self, found: [Pass]) -> Text {
   ]
   var cards = 0
   for at, pass in found {
+    // This count is why the list's numbers agree with the cards'.
     invariant cards == found[..at].count(earlier => earlier.is_usable(@required))
 
     proof passes.place_among_usable(found, @required, at)

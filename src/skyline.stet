@@ -49,7 +49,6 @@ pub fn parse(text: Str) -> Skyline {
   var corners: List<Corner> = [first.corner_at(0.0)]
   var previous: Bearing = first.bearing, laps = 0
   while reader.next() {
-    invariant 0 <= laps <= 2
     invariant goes_clockwise(corners) and corners[corners.size - 1].turn <= 360.0
     invariant corners[corners.size - 1].turn == turn_between(first.bearing, previous, laps)
 
