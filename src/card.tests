@@ -94,6 +94,15 @@ test "the style tells blocked from clear without colour, and leaves the open sky
     == [is_set]
 }
 
+test "clear is greenish and blocked is reddish, all over the card" {
+  sight = each("clear", "blocked")
+  rule =
+    style.text().cut_text(".{sight}-{each("track", "bar", "row")} ").1 else panic("it has a rule")
+  colour = rule.cut('#').1 else panic("it has a colour")
+  (red, green) = (colour[..2], colour[2..4])
+  expect (green > red) == (sight == "clear")
+}
+
 test "the small print says which north the bearings go by" {
   (declination, north) = each((0.0, "from true north"), (-7.5, "by compass, declination -7.5°"))
   flat = equatorial_sky("0,0,")

@@ -86,6 +86,16 @@ test "the rim is labelled clockwise from north" {
   }
 }
 
+test "the rim is the horizon, with a tick every 5 degrees and a spoke every 30" {
+  svg = slanting_disc()
+  expect shapes.find(svg, "circle", each("rim", "sky")).map(rim => rim.number("r")) == [270.0]
+
+  (class, degrees) = each(("rim", 5), ("grid", 30))
+  lines = shapes.find(svg, "path", class).flat_map(path => path.runs())
+  expect lines.size == 360 / degrees
+  for at, line in lines { expect bearing_of(line[1]).is_near(F64(at * degrees), 0.05) }
+}
+
 test "each ring is at the elevation that its label gives" {
   svg = slanting_disc()
   rings = shapes.find(svg, "circle", "grid").map(ring => elevation_of(vec2(ring.number("r"), 0.0)))

@@ -59,3 +59,16 @@ test "a pass along the equator crosses the map from west to east" {
   expect svg.contains(" 120.3,0'/>")
   expect svg.contains(">Lagos<") and not svg.contains(">Nairobi<")
 }
+
+// Lagos is 3.4 degrees east of the station and 6.5 north, and the ring is 21.98 degrees out.
+test "the station is in the middle, and a town is placed to the ring's scale" {
+  sky = equatorial_sky("0,0,")
+  svg = draw(sky, pass_at_zero(sky), Zone { offset: 0 }).xml()
+  expect shapes.find(svg, "circle", "horizon").map(ring => ring.number("r")) == [120.0]
+  expect shapes.is_filled(shapes.find(svg, "path", "station")[0].runs(), vec2(0.0, 0.0))
+
+  dots = shapes.find(svg, "circle", "town")
+  lagos = shapes.find(svg, "text", "town").find_where(name => name.words == "Lagos")
+    else panic("it's named")
+  expect (dots[lagos].centre() - vec2(3.4, -6.5).scale(120.0 / 21.98)).length() < 0.5
+}
