@@ -50,22 +50,50 @@ is optional, and is for what stands between that reading and the next.
 The example in examples/ is made up, so measure your own.
 
 ## What's proved, and what's tested
-The geometry says whether the satellite is below the horizon, blocked or clear in each second.
-Given those answers, it's proved that:
-- A search that isn't refused finds every pass, once and in time order. Each is whole, from horizon
-  to horizon, so neither midnight nor an end of the search cuts it.
-- A pass's clear and blocked stretches match those answers in every second, and its clear and
-  blocked seconds add up exactly to its length.
-- A pass is chosen for a card if, and only if, it stays clear for the required time without a
-  break. The chosen passes stay in time order, and no card is drawn for any other pass.
+The geometry says where the satellite is in each second, and whether that's below the horizon. It's
+only tested. Given its answers, these things are proved.
 
-It's also proved that the command removes no file unless you give `--replace`.
+**The search**
+- It covers just the time that you asked for, and finds every pass, once and in time order. Each is
+  whole, from horizon to horizon, so neither midnight nor an end of the search cuts it.
+- It's refused as having no whole pass if, and only if, the satellite stays up for over 7 days
+  beyond one end.
+- A pass's clear and blocked stretches match the sky in every second, and its clear and blocked
+  seconds add up exactly to its length.
+- A pass is chosen for a card if, and only if, it stays clear for `--min-clear` without a break.
 
-The rest is only tested: the geometry itself, reading the skyline, when a search is refused,
-what's printed and drawn, that each chosen pass is saved, and which files `--replace`
-deletes. test/cross_check.py compares the list, the tables and the minute marks with a separate
-model, on 40 random surveys. Nothing has been compared with a real satellite. The ranges of the
-options and the readings are checked as they're read.
+**The skyline**
+- A second only counts as clear if the satellite is above the skyline at its compass bearing.
+- The skyline's corners are in clockwise order, once around. Between two of them, its height is
+  between theirs, to a billionth of a degree. On a corner, it's at least as high as that corner.
+  That the corners are your file's readings, and that a bearing is turned into the right distance
+  from the first one, is only tested.
+
+**The cards and the list**
+- A run with `--out` that succeeds has saved each chosen pass once, in time order, numbered from 1
+  and under a name of its own. No card is saved for any other pass. That a valid run does succeed,
+  and that the cards go in the folder that you named, is only tested.
+- The list is made of a row for each pass, in order. Each row is given its card's number, or none.
+- The pointing table's rows are worked out in time order, with one wherever the satellite goes
+  behind a building or comes out. Each holds the direction and the sight of its own second.
+- These proofs stop before anything is turned into words or shapes.
+
+**Your files**
+- No file is removed unless you give `--replace`. Then it's only those whose names pass the test
+  for a card's, and all before the first new card is saved. That test of a name is only tested.
+
+**Only tested** is all that's printed and drawn, so it's tests that show that the picture is safe
+to aim by.
+- The tests in src/ read the SVG back: the compass, the shaded buildings, the track, its times and
+  its arrow, the timeline, the table's words, and the style that tells blocked from clear. They
+  also try a failing disk, an interrupted run, and two runs at once.
+- test/cross_check.py compares the list and each card's heading, table, skyline, tracks and
+  timeline with a separate model, on 127 random surveys. They go from 100 km to 1.5 million km
+  high, at any tilt, from pole to pole, with skylines that start anywhere. It needs Python 3.10 or
+  later.
+- Nothing has been compared with a real satellite, and no test shows a card in a browser.
+
+**Checked as it runs** are the ranges of the options and of the readings.
 
 The orbit is an ideal circle, with no drag, drift or refraction, so it's for rehearsal. The map's
 coasts were sketched by hand.
