@@ -49,6 +49,17 @@ test "the start's offset only changes how times are shown" with scenarios {
   })
 }
 
+// The satellite is 54 degrees up when it gets to the mast, and is past it in under a second.
+test "a mast that's passed between two seconds breaks the clear time" with scenarios {
+  nairobi = "--altitude 550 --inclination 97.6 --node 93 --phase 20 --start 2027-01-07T23:55:00+03:00 --span 1m --latitude -1.2795 --longitude 36.8165 --height 1680 --skyline mast.csv"
+  with_tool(() => {
+    far_side = each("240.5", "240")
+    write_file("mast.csv", "bearing,elevation\n240,0\n240,60\n{far_side},60\n{far_side},0\n")
+    expect run_command("{nairobi} --min-clear 10m").stdout
+      .contains("717 s  716 s      1 s     375 s  none")
+  })
+}
+
 test "a satellite may never rise, or never set" with scenarios {
   with_tool(() => {
     expect run_command("{overhead} --latitude 60")
