@@ -24,3 +24,47 @@ test "the skyline and the pointing both go by the compass" {
   expect sky.sight_at(100) == :blocked
   expect Sky { ..sky, declination: -15.0 }.sight_at(100) == :clear
 }
+
+type Tilt = Int where 30 <= it <= 150
+type Miss = Int where -8 <= it <= 8
+type NearPeak = Int where -200 <= it <= 200
+type Tenths = Int where 1 <= it <= 9
+type Degrees = Int where -180 <= it < 180
+
+// Returns where the satellite is part of the way through a second, by moving its orbit on.
+fn look_within(sky: Sky, second: Int, share: F64) -> Look {
+  phase = sky.orbit.phase + share * 360.0 / sky.orbit.period_seconds()
+  node = sky.orbit.node - share * 360.0 / 86_164.1
+  Sky { ..sky, orbit: Orbit { ..sky.orbit, phase, node } }.look_at(second)
+}
+
+test "a mast blocks just the second in which it hides the satellite, however thin it is" (
+  tilt: Tilt,
+  miss: Miss,
+  second: NearPeak,
+  tenths: Tenths,
+  declination: Degrees,
+  other_reading: Degrees,
+  start: u8,
+  is_taller: Bool,
+) {
+  // The satellite goes either way round, and `miss` says how far from overhead.
+  flat = equatorial_sky("0,0,")
+  orbit = Orbit { ..flat.orbit, inclination: F64(tilt), node: flat.orbit.node + F64(miss) + 0.5 }
+  open = Sky { ..flat, orbit, declination: F64(declination) }
+
+  look = look_within(open, second, F64(tenths) / 10.0)
+  top = look.elevation + if is_taller { 0.05 } else { -0.05 }
+  readings = [
+    (look.bearing, 0.0),
+    (look.bearing, top),
+    (look.bearing, 0.0),
+    (F64(other_reading + 180), 0.0),
+  ]
+  rows = readings.sorted_by(reading => reading.0).map(((bearing, up)) => "{bearing},{up},\n")
+  cut = Int(start) % rows.size
+  sky = Sky { ..open, skyline: equatorial_sky((rows[cut..] + rows[..cut]).join("")).skyline }
+
+  expect (sky.sight_at(second) == :blocked) == is_taller
+  expect sky.sight_at(second - 1) == :clear and sky.sight_at(second + 1) == :clear
+}

@@ -110,7 +110,7 @@ class Card:
         for start, end in self.stretches:
             words = f"{self.sight(start)} for {end - start} s"
             if self.sight(start) == "blocked":
-                names = (self.survey.roof(self.survey.look(s)[0])[1] for s in range(start, end))
+                names = (name for s in range(start, end) for name in self.survey.names_in_the_way(s))
                 names = ", ".join(dict.fromkeys(filter(None, names)))
                 words += f" by {names}" if names else ""
                 if start < peak < end:

@@ -101,6 +101,8 @@ def check(job):
             name = f"pass-{first.date()}-{first:%H%M%S}.svg"
             cards[name] = Card(f"{folder}/{name}", survey, rise, sights, peak)
             counts.update(cards=1, across_midnight=int(days > 0), over_a_day=int(days > 1))
+            counts.update(masts=sum(survey.glance(rise + at + 1)[1] == "o"
+                                    for at in range(len(sights)) if sights[at:at + 3] == "o#o"))
         lines.append(f"{first.date()} {first:%T} {last:%T}{f'+{days}d' if days else ''}"
                      f" {round(survey.look(peak)[1])}° {len(sights)} s {sights.count('o')} s"
                      f" {sights.count('#')} s {longest} s"
@@ -125,7 +127,7 @@ KINDS = {
     "far": (lambda rng: odd_survey(rng, 60_000, 1_500_000, 12 * 3600), 12, Counter(cards=4)),
     "high": (lambda rng: odd_survey(rng, 20_000, 60_000, 12 * 3600), 8, Counter(cards=4)),
     "middle": (lambda rng: odd_survey(rng, 1500, 20_000, 6 * 3600), 15, Counter(cards=10)),
-    "low": (lambda rng: odd_survey(rng, 100, 1500, 6 * 3600), 30, Counter(cards=25)),
+    "low": (lambda rng: odd_survey(rng, 100, 1500, 6 * 3600), 30, Counter(cards=25, masts=5)),
     "lowest": (lambda rng: odd_survey(rng, 100, 200, 6 * 3600), 20, Counter(cards=10)),
     "usual": (usual_survey, 40, Counter(cards=51, across_midnight=1)),
 }

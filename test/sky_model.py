@@ -83,9 +83,44 @@ class Survey:
         (left, low, name), (right, high, _) = self.ring[at - 1:at + 1]
         return low + (high - low) * (bearing % 360 - left) / (right - left), name
 
+    @functools.cached_property
+    def glance(self):
+        """Gives the bearing, and the sight at that instant. Each is asked for a few times running."""
+        @functools.lru_cache(4)
+        def at(second):
+            bearing, elevation, _ = self.look(second)
+            return bearing, "." if elevation <= 0 else "o" if elevation > self.roof(bearing)[0] else "#"
+
+        return at
+
+    def passed_behind(self, second):
+        """Returns the names of the readings that hide the satellite at some moment of this second.
+        It finds each moment on the true path, by halving."""
+        start = self.glance(second)[0]
+
+        def swept(bearing):
+            return (bearing - start + 180) % 360 - 180
+
+        low, high = sorted([start, start + swept(self.glance(second + 1)[0])])
+        first, last = (bisect.bisect_right(self.ring, end, key=lambda reading: reading[0])
+                       for end in (low, high))
+        names = []
+        for bearing, top, name in self.ring[first:last]:
+            moment = second
+            for step in range(1, 16):
+                if abs(swept(self.look(moment + 2**-step)[0])) < abs(bearing - start):
+                    moment += 2**-step
+            if self.look(moment)[1] <= top:
+                names.append(name)
+        return names
+
     def sight(self, second):
-        bearing, elevation, _ = self.look(second)
-        return "." if elevation <= 0 else "o" if elevation > self.roof(bearing)[0] else "#"
+        now = self.glance(second)[1]
+        return "#" if now == "o" == self.glance(second + 1)[1] and self.passed_behind(second) else now
+
+    def names_in_the_way(self, second):
+        bearing, now = self.glance(second)
+        return self.passed_behind(second) if now == "o" else [self.roof(bearing)[1]]
 
     def passes(self):
         """Returns each pass's rise, with an `o` for each clear second and a `#` for each other.
