@@ -17,8 +17,10 @@
 6. If I aim where the card says, when it says, I'm aiming at the satellite.
 
 ## Other rules
-- Time goes in whole seconds, and each is judged by where the satellite is as it begins. A pole
-  that it crosses between two seconds isn't noticed. Leap seconds are ignored.
+- Time goes in whole seconds, and each is judged by where the satellite is as it begins. Leap
+  seconds are ignored.
+- If the satellite goes behind something and is out again by the next second, as at a thin mast or
+  the corner of a roof, that second is blocked. A mast with no width counts too.
 - Exactly on the skyline, or on the edge of a wall, counts as blocked.
 - A clear stretch of exactly the required time earns a card. That time is 2 minutes by default.
 - A pass that's under way at the start or the end of the search is included whole, so a card can

@@ -63,7 +63,10 @@ only tested. Given its answers, these things are proved.
 - A pass is chosen for a card if, and only if, it stays clear for `--min-clear` without a break.
 
 **The skyline**
-- A second only counts as clear if the satellite is above the skyline at its compass bearing.
+- A second only counts as clear if the satellite is above the skyline at its compass bearing as
+  that second begins.
+- Between two clear seconds, each corner that the satellite passes is checked, so that a thin mast
+  isn't missed. The check itself, of how high the satellite is at that corner, is only tested.
 - The skyline's corners are in clockwise order, once around. Between two of them, its height is
   between theirs, to a billionth of a degree. On a corner, it's at least as high as that corner.
   That the corners are your file's readings, and that a bearing is turned into the right distance

@@ -86,7 +86,9 @@ fn describe(sky: Sky, stretch: Stretch) -> Text {
 
   var names = List<Text>()
   for second in stretch.start..stretch.end {
-    if sky.skyline.name_at(sky.look_at(second).bearing) is some(name) { names.push_unique(name) }
+    for obstacle in sky.hidden_by(second) {
+      if obstacle is some(name) { names.push_unique(name) }
+    }
   }
 
   blocked = "blocked for {stretch.seconds()} s"

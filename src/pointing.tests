@@ -24,6 +24,22 @@ test "a skyline with no names still blocks" {
   expect rows(sky, pass_at_zero(sky), utc)[0].note == "rises, blocked for 743 s"
 }
 
+test "a mast that's passed between two seconds is named, and not what's beside it" {
+  flat = equatorial_sky("0,0,Field\n315,0,\n315,80,Mast\n315,0,Field")
+  sky = Sky {
+    ..flat,
+    orbit: orbit.Orbit {
+      ..flat.orbit,
+      inclination: 10.0,
+      phase: 20.0,
+      node: flat.orbit.node - 20.0,
+    },
+  }
+
+  expect rows(sky, pass_at_zero(sky), utc).filter(row => row.sight == :blocked).map(row => row.note)
+    == ["blocked for 1 s by Mast"]
+}
+
 test "a peak that's behind a building says so" {
   sky = equatorial_sky("0,90,")
   expect rows(sky, pass_at_zero(sky), utc).first_where(row => row.second == 0)?.note

@@ -17,16 +17,33 @@ pub fn Sky.look_at(self, second: Int) -> Look {
   Look { ..look, bearing: (look.bearing - @declination).floor_mod(360.0) }
 }
 
-// A second is judged by where the satellite is as it begins.
+// A second is judged by where the satellite is as it begins, unless it's clear then and goes behind
+// something that it's out of again by the next.
 pub fn Sky.sight_at(self, second: Int) -> Sight {
   // It's never called clear while it's on or behind the skyline, at the bearing that's shown.
   claim if result == :clear {
     @look_at(second).elevation > @skyline.elevation_at(@look_at(second).bearing)
   }
 
+  // Nor does it go behind a corner between two clear seconds.
+  claim if result == :clear and @is_above_skyline(@look_at(second + 1)) {
+    @skyline.passed_behind(@look_at(second), @look_at(second + 1)).is_empty()
+  }
+
   if not @station.is_above_horizon(@orbit.position_at(second)) { return :below_horizon }
+  if @hidden_by(second).is_empty() { :clear } else { :blocked }
+}
+
+// Returns the name, if any, of each thing that blocks this second of a pass.
+pub fn Sky.hidden_by(self, second: Int) -> List<Text?> {
   look = @look_at(second)
-  if look.elevation > @skyline.elevation_at(look.bearing) { :clear } else { :blocked }
+  if not @is_above_skyline(look) { return [@skyline.name_at(look.bearing)] }
+  next = @look_at(second + 1)
+  if @is_above_skyline(next) { @skyline.passed_behind(look, next) } else { [] }
+}
+
+fn Sky.is_above_skyline(self, look: Look) -> Bool {
+  look.elevation > @skyline.elevation_at(look.bearing)
 }
 
 // Returns the second in which the satellite is highest.

@@ -1,5 +1,6 @@
 // The outline of what stands around the station, as measured by compass and protractor.
 import csv
+import ./earth { Look }
 
 type Bearing = F64 where 0.0 <= it <= 360.0, "has to be from 0 to 360"
 type Elevation = F64 where 0.0 <= it <= 90.0, "has to be from 0 to 90"
@@ -140,6 +141,46 @@ spec fn is_between(elevation: F64, left: Corner, right: Corner) -> Bool {
 pub fn Skyline.name_at(self, bearing: F64) -> Text? {
   @corners[@corner_before(@turn_to(bearing))].name
 }
+
+// Returns the name, if any, of each corner that hides a satellite as it goes from one direction to
+// another that's close by. The skyline is straight between corners, so if both directions are
+// clear, nothing else could hide it.
+pub fn Skyline.passed_behind(self, from: Look, to: Look) -> List<Text?> {
+  (start, end) = (@turn_to(from.bearing), @turn_to(to.bearing))
+  @corners_between(min(start, end), max(start, end))
+    .filter(corner => {
+      share = degrees_apart(start, corner.turn) / degrees_apart(start, end)
+      from.elevation + (to.elevation - from.elevation) * share <= corner.elevation
+    })
+    .map(corner => corner.name)
+}
+
+// This goes the short way round, which may be past the first reading.
+fn Skyline.corners_between(self, low: Turn, high: Turn) -> List<Corner> {
+  require low <= high
+
+  // No corner on the way is skipped, however near it is to the next.
+  claim every corner in @corners {
+    if is_on_the_way(corner.turn, low, high) { result.has(corner) }
+  }
+
+  claim every corner in result {
+    @corners.has(corner) and is_on_the_way(corner.turn, low, high)
+  }
+
+  (first, last) = (@corner_before(low) + 1, @corner_before(high) + 1)
+  if high - low <= 180.0 {
+    copy @corners[first..last]
+  } else {
+    @corners[last..] + @corners[..first]
+  }
+}
+
+spec fn is_on_the_way(turn: F64, low: Turn, high: Turn) -> Bool {
+  (low < turn <= high) == (high - low <= 180.0)
+}
+
+fn degrees_apart(a: F64, b: F64) -> F64 { min((a - b).abs(), 360.0 - (a - b).abs()) }
 
 // Returns bearings and elevations all the way round, with each corner, and at most a degree apart.
 pub fn Skyline.outline(self) -> List<(F64, F64)> {
