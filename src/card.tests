@@ -47,6 +47,17 @@ test "a card grows to hold a long table" {
   expect card_at_zero(equatorial_sky("0,10,{long_name}")).contains(`width="1188" height="1`)
 }
 
+fn expect_notes_to_fit(svg: Str) {
+  row_width = shapes.find(svg, "rect", "blocked-row")[0].number("width")
+  for line in shapes.find(svg, "text", "note") {
+    expect line.number("x") + line.width(13.0) <= row_width
+  }
+}
+
+test "a name in capitals stays inside the table" {
+  expect_notes_to_fit(card_at_zero(equatorial_sky("0,10,MAMLAKA WOMENS HALL AND WORKSHOP")))
+}
+
 // Returns the time and the note of each of the table's rows, without its shading.
 fn printed_notes(svg: Str) -> Text {
   rows = svg.split_text("<g class='row'").list()[2..].map(row => {

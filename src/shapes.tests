@@ -35,6 +35,28 @@ pub fn Shape.centre(self) -> Vec2<F64> {
   vec2(@number("x"), @number("y") - 4.0)
 }
 
+// The widths of Helvetica's characters from the space to the tilde, in thousandths of its size.
+// Arial's and Liberation Sans's are the same.
+const helvetica = [
+  278, 278, 355, 556, 556, 889, 667, 191, 333, 333, 389, 584, 278, 333, 278, 278, 556, 556, 556,
+  556, 556, 556, 556, 556, 556, 556, 278, 278, 584, 584, 584, 556, 1015, 667, 667, 722, 722, 667,
+  611, 778, 722, 278, 500, 667, 556, 833, 722, 778, 667, 778, 722, 667, 611, 722, 667, 944, 667,
+  667, 611, 278, 278, 278, 469, 556, 333, 556, 556, 500, 556, 556, 278, 556, 556, 222, 222, 500,
+  222, 833, 556, 556, 556, 556, 333, 500, 278, 556, 500, 722, 500, 500, 500, 334, 260, 334, 584,
+]
+
+// Returns how wide a browser sets these words. Beyond ASCII, a character is taken to be square, as
+// a Chinese one is.
+pub fn Shape.width(self, type_size: F64) -> F64 {
+  plain = @words
+    .replace("&lt;", "<")
+    .replace("&gt;", ">")
+    .replace("&quot;", "\"")
+    .replace("&#39;", "'")
+    .replace("&amp;", "&")
+  type_size * F64(plain.char_list().sum(char => helvetica.get(Int(char) - 32) else 1000)) / 1000.0
+}
+
 // Returns each run of a path's points.
 pub fn Shape.runs(self) -> List<List<Vec2<F64>>> {
   steps = @attribute("d") else panic("it's a path")
