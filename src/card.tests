@@ -1,6 +1,6 @@
 import ./earth
 import ./orbit { Orbit }
-import ./samples { equatorial_sky, pass_at_zero }
+import ./samples { equatorial_sky, name_from, pass_at_zero }
 import ./shapes
 import ./sky { Sky }
 
@@ -56,6 +56,18 @@ fn expect_notes_to_fit(svg: Str) {
 
 test "a name in capitals stays inside the table" {
   expect_notes_to_fit(card_at_zero(equatorial_sky("0,10,MAMLAKA WOMENS HALL AND WORKSHOP")))
+}
+
+test "any name stays inside the table, and none of it is lost" (runs: List<(u8, u8)>) {
+  name = name_from(runs)
+  sky = equatorial_sky("0,90,\"{name.replace("\"", "\"\"")}\"")
+  pass = pass_at_zero(sky)
+  zone = Zone { offset: 0 }
+  svg = draw_table(pointing.rows(sky, pass, zone), pass, zone).0.xml()
+  expect_notes_to_fit(svg)
+
+  shown = shapes.find(svg, "text", "note").map(line => line.plain_words()).join("")
+  expect shown.replace(" ", "").contains(name.replace(" ", ""))
 }
 
 // Returns the time and the note of each of the table's rows, without its shading.

@@ -35,3 +35,13 @@ pub fn clear_pass(seconds: Int) -> Pass {
     :below_horizon
   })[0]
 }
+
+const characters: List<Text> = List.filled_by(95, at => "{Char(u8(32 + at))}") + ["ö", "Ш", "塔"]
+
+// Returns a name in which each character comes a few times running, so that the wide ones and the
+// narrow ones don't even out.
+pub fn name_from(runs: [(u8, u8)]) -> Text {
+  runs.first_items(8)
+    .map(((which, count)) => characters[Int(which) % characters.size].repeat(1 + count % 20))
+    .join("")
+}

@@ -45,16 +45,20 @@ const helvetica = [
   222, 833, 556, 556, 556, 556, 333, 500, 278, 556, 500, 722, 500, 500, 500, 334, 260, 334, 584,
 ]
 
-// Returns how wide a browser sets these words. Beyond ASCII, a character is taken to be square, as
-// a Chinese one is.
-pub fn Shape.width(self, type_size: F64) -> F64 {
-  plain = @words
+pub fn Shape.plain_words(self) -> Text {
+  @words
     .replace("&lt;", "<")
     .replace("&gt;", ">")
     .replace("&quot;", "\"")
     .replace("&#39;", "'")
     .replace("&amp;", "&")
-  type_size * F64(plain.char_list().sum(char => helvetica.get(Int(char) - 32) else 1000)) / 1000.0
+}
+
+// Returns how wide a browser sets these words. Beyond ASCII, a character is taken to be square, as
+// a Chinese one is.
+pub fn Shape.width(self, type_size: F64) -> F64 {
+  type_size * F64(@plain_words().char_list().sum(char => helvetica.get(Int(char) - 32) else 1000))
+    / 1000.0
 }
 
 // Returns each run of a path's points.
