@@ -22,7 +22,8 @@ const map_centre = vec2(814.0, 246.0)
 const table_corner = vec2(676.0, 392.0)
 const table_width = width - margin - table_corner.x
 const line_height = 18.0
-const note_characters = 32
+const note_left = 282.0
+const note_type_size = 13.0
 
 const weekdays = ["Monday", "Tuesday", "Wednesday", "Thursday", "Friday", "Saturday", "Sunday"]
 
@@ -110,7 +111,7 @@ fn draw_table(rows: [Row], pass: Pass, zone: Zone) -> (Html, F64) {
   var top = line_height
   for row in rows {
     note = if row.note.is_empty() { row.sight.name } else { row.note }
-    lines = drawing.wrap(note, note_characters)
+    lines = drawing.wrap(note, note_type_size, table_width - note_left)
     height = line_height * F64(lines.size)
     parts.push(rectangle("{row.sight.name}-row", vec2(0.0, top), vec2(table_width, height - 1.0)))
     cells = [
@@ -128,12 +129,12 @@ fn draw_table(rows: [Row], pass: Pass, zone: Zone) -> (Html, F64) {
 
 fn draw_cells(class: Str, top: F64, cells: [Text; 4], note: [Text]) -> Html {
   var parts: List<Html> = [text(class, vec2(6.0, 0.0), cells[0])]
-  for column, right in [132.0, 198.0, 268.0] {
+  for column, right in [132.0, 191.0, 268.0] {
     parts.push(text("{class} end", vec2(right, 0.0), cells[column + 1]))
   }
 
   for index, line in note {
-    parts.push(text("note", vec2(282.0, line_height * F64(index)), line))
+    parts.push(text("note", vec2(note_left, line_height * F64(index)), line))
   }
 
   group("row", vec2(0.0, top + 13.0), Html.join(parts))

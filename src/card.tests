@@ -58,6 +58,13 @@ test "a name in capitals stays inside the table" {
   expect_notes_to_fit(card_at_zero(equatorial_sky("0,10,MAMLAKA WOMENS HALL AND WORKSHOP")))
 }
 
+test "the longest range keeps off the elevation" {
+  flat = equatorial_sky("0,0,")
+  svg = card_at_zero(Sky { ..flat, orbit: Orbit { ..flat.orbit, altitude_km: 1_500_000.0 } })
+  [_, _, elevation, range, ..] = shapes.find(svg, "text", "plain") else panic("there's a mark")
+  expect range.number("x") - range.width(13.0) > elevation.number("x") + 3.0
+}
+
 test "any name stays inside the table, and none of it is lost" (runs: List<(u8, u8)>) {
   name = name_from(runs)
   sky = equatorial_sky("0,90,\"{name.replace("\"", "\"\"")}\"")

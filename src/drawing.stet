@@ -41,17 +41,34 @@ pub fn group(class: Str, origin: Point, content: Html) -> Html {
   "<g class='{class}' transform='translate({number(origin.x)} {number(origin.y)})'>\n{content}</g>\n"
 }
 
-// Breaks `words` into lines of at most `width` characters, at spaces where it can.
-pub fn wrap(words: Str, width: Int) -> List<Text> {
+// Returns a width that these words fit in, when they're set in the card's type at this size.
+pub fn text_width(words: Str, type_size: F64) -> F64 {
+  var width = 0.0
+  for char in words.chars { width += type_size * width_of(char) }
+  width
+}
+
+// This is a share of the type's size, for the widest of each group in Helvetica.
+table width_of(char: Char) -> F64 {
+  ' ' or ',' or '.' or 'I' or 'f' or 'i' or 'j' or 'l' or 't' => 0.28
+  '\'' or '(' or ')' or '-' or '/' or ':' or 'r' => 0.34
+  '%' or '@' or 'M' or 'W' or 'm'            => 1.02
+  '0'..='9' or 'a'..='v' or 'x'..='z' or '°' => 0.56
+  '!'..='~'                                  => 0.78
+  else                                       => 1.02
+}
+
+// Breaks `words` into lines that fit in `width`, at spaces where it can.
+pub fn wrap(words: Str, type_size: F64, width: F64) -> List<Text> {
   var lines = List<Text>(), line = ""
   for word in words.words() {
-    if not line.is_empty() and line.char_count() + 1 + word.char_count() > width {
+    if not line.is_empty() and text_width("{line} {word}", type_size) > width {
       lines.push(replace(edit line, ""))
     }
 
     if not line.is_empty() { line.add(" ") }
     for char in word.chars {
-      if line.char_count() == width { lines.push(replace(edit line, "")) }
+      if text_width("{line}{char}", type_size) > width { lines.push(replace(edit line, "")) }
       line.push_char(char)
     }
   }
@@ -61,6 +78,6 @@ pub fn wrap(words: Str, width: Int) -> List<Text> {
 }
 
 expect number(each(-0.04, 0.0)) == "0" and number(12.349) == "12.3"
-expect wrap("", 5) == [""]
-expect wrap("to be or  Ngöngöngö", 5) == ["to be", "or", "Ngöng", "öngö"]
+expect wrap("", 10.0, 30.0) == [""]
+expect wrap("to be so  Ngöngöngö", 10.0, 35.0) == ["to be", "so", "Ngöng", "öngö"]
 expect text("note", vec2(1.0, 2.0), "A&B <i>").text().contains(">A&amp;B &lt;i&gt;<")

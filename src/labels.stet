@@ -4,9 +4,8 @@ import markup
 import vectors { vec2 }
 import ./drawing { Point }
 
-// These are generous for the 11-pixel type that labels are set in.
-const character_width = 6.2
-const text_height = 11.0
+// This is the size that card_style.html sets labels in.
+const type_size = 11.0
 
 type Area { centre: Point, half_size: Point }
 
@@ -28,7 +27,7 @@ pub fn Labels.add(edit self, class: Str, words: Str, anchor: Point, offsets: [Po
 
 // Like `add`, but says whether there was room.
 pub fn Labels.try_add(edit self, class: Str, words: Str, anchor: Point, offsets: [Point]) -> Bool {
-  half_size = vec2(character_width * F64(words.char_count()), text_height).scale(0.5)
+  half_size = vec2(drawing.text_width(words, type_size), type_size).scale(0.5)
   for offset in offsets {
     reach = offset.max_abs_component()
     to_edge = if reach == 0.0 { offset } else { offset.scale(1.0 / reach).times(half_size) }
@@ -66,8 +65,8 @@ test "a label takes the first free side, or is left out" {
   labels.add("town", "track", vec2(0.0, 50.0), [vec2(0.0, 0.0)])
 
   expect labels.draw().text() == """
-    <text class='label town' x='14.3' y='4'>one</text>
-    <text class='label town' x='-14.3' y='4'>two</text>
+    <text class='label town' x='14.2' y='4'>one</text>
+    <text class='label town' x='-13.9' y='4'>two</text>
 
     """
 }

@@ -187,7 +187,7 @@ class Card:
             assert abs(centre(mark) - point_at(second)) < 0.1, (name, second)
             assert mark.get("class") == f"{self.sight(second)}-mark", (name, second)
 
-        # A label's edge is 8 pixels from its mark, and its characters are 6.2 pixels wide.
+        # A label's edge is 8 pixels from its mark, and its characters average under 6.2 pixels.
         for label in with_class(picture, "label"):
             if "strong" in label.get("class"):
                 gap = centre(label) - point_at(self.mark_called(label.text))
