@@ -54,6 +54,8 @@ The geometry says where the satellite is in each second, and whether that's belo
 only tested. Given its answers, these things are proved.
 
 **The search**
+- It's for the orbit, latitude, longitude and declination that you gave. That it uses your height
+  and your skyline file is only tested.
 - It covers just the time that you asked for, and finds every pass, once and in time order. Each is
   whole, from horizon to horizon, so neither midnight nor an end of the search cuts it.
 - It's refused as having no whole pass if, and only if, the satellite stays up for over 7 days
@@ -65,8 +67,9 @@ only tested. Given its answers, these things are proved.
 **The skyline**
 - A second only counts as clear if the satellite is above the skyline at its compass bearing as
   that second begins.
-- Between two clear seconds, each corner that the satellite passes is checked, so that a thin mast
-  isn't missed. The check itself, of how high the satellite is at that corner, is only tested.
+- If it's above the skyline then and a second later, it only counts as clear if a check for masts
+  and corners in between finds none. It's blocked for no other reason. The lookup of the corners
+  between two bearings skips none, but the rest of that check is only tested.
 - The skyline's corners are in clockwise order, once around. Between two of them, its height is
   between theirs, to a billionth of a degree. On a corner, it's at least as high as that corner.
   That the corners are your file's readings, and that a bearing is turned into the right distance
@@ -74,22 +77,26 @@ only tested. Given its answers, these things are proved.
 
 **The cards and the list**
 - A run with `--out` that succeeds has saved each chosen pass once, in time order, numbered from 1
-  and under a name of its own. No card is saved for any other pass. That a valid run does succeed,
-  and that the cards go in the folder that you named, is only tested.
-- The list is made of a row for each pass, in order. Each row is given its card's number, or none.
+  and under a name of its own, in the folder that you named. No card is saved for any other pass.
+  That a valid run does succeed is only tested.
+- A row of the list is worked out for each pass, in order, and is given its card's number, or none.
+  That the rows are printed, and in that order, is only tested.
 - The pointing table's rows are worked out in time order, with one wherever the satellite goes
   behind a building or comes out. Each holds the direction and the sight of its own second.
 - These proofs stop before anything is turned into words or shapes.
 
 **Your files**
 - No file is removed unless you give `--replace`. Then it's only those whose names pass the test
-  for a card's, and all before the first new card is saved. That test of a name is only tested.
+  for a card's, and all before the first new card is saved.
+- No card is saved until every such file that was listed in the folder has been removed, so an
+  earlier run's are never overwritten or mixed in. That test of a name is only tested.
 
 **Only tested** is all that's printed and drawn, so it's tests that show that the picture is safe
 to aim by.
 - The tests in src/ read the SVG back: the compass, the shaded buildings, the track, its times and
   its arrow, the timeline, the table's words, and the style that tells blocked from clear. They
-  also try a failing disk, an interrupted run, and two runs at once.
+  check that names fit, by Helvetica's widths. They also try masts with no width, a failing disk, an
+  interrupted run, and two runs at once.
 - test/cross_check.py compares the list and each card's heading, table, skyline, tracks and
   timeline with a separate model, on 127 random surveys. They go from 100 km to 1.5 million km
   high, at any tilt, from pole to pole, with skylines that start anywhere. It needs Python 3.10 or

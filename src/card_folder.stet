@@ -42,6 +42,13 @@ pub fn save(folder: Path, search: Search, found: [Pass], may_replace: Bool) {
       and any card.is_file_name(name) returned true { identical(path, path_in(folder, name)) }
   }
 
+  // Nor is a card saved beside an old one, or over it.
+  claim before save_card(_, _, _, _, _) {
+    any io.list_names(listed) returned names {
+      identical(listed, folder) and has_removed_cards(folder, names)
+    }
+  }
+
   // There's no other way to lose a file, such as a rename or the removal of a whole folder.
   claim never uses files except [files.read, io.make_folders, io.lock, io.remove, save_card]
 
@@ -49,7 +56,10 @@ pub fn save(folder: Path, search: Search, found: [Pass], may_replace: Bool) {
   _lock = io.lock("{folder}/")
 
   // The old cards go first, so that a run that's interrupted can't leave a mixture.
-  for name in io.list_names(folder) {
+  names_there = io.list_names(folder)
+  for at, name in names_there {
+    invariant has_removed_cards(folder, names_there[..at])
+
     if not card.is_file_name(name) { continue }
     if not may_replace { fail HasEarlierCards {} }
     io.remove(path_in(folder, name))
@@ -66,6 +76,13 @@ pub fn save(folder: Path, search: Search, found: [Pass], may_replace: Bool) {
     }
 
     save_card(folder, search, pass, index + 1, usable.size)
+  }
+}
+
+spec fn has_removed_cards(folder: Path, names: [Text]) -> Bool {
+  every name in names {
+    not card.is_file_name(name)
+      or any io.remove(path, _) returned _ { identical(path, path_in(folder, name)) }
   }
 }
 

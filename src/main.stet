@@ -39,6 +39,24 @@ fn run(given: Options) {
       and search.zone == given.start.zone
   }
 
+  // It's of the orbit, the place and the compass that were given.
+  claim before Search.find_passes(search) {
+    orbit = search.sky.orbit
+    identical(orbit.altitude_km, given.altitude)
+      and identical(orbit.inclination, given.inclination)
+      and identical(orbit.node, given.node)
+      and identical(orbit.phase, given.phase)
+      and orbit.epoch == given.start.second
+      and identical(search.sky.station.place.latitude, given.latitude)
+      and identical(search.sky.station.place.longitude, given.longitude)
+      and identical(search.sky.declination, given.declination)
+  }
+
+  // The cards go in the folder that was named, and only replace others if that was asked for.
+  claim before card_folder.save(folder, _, _, may_replace) {
+    given.out is some(out) and identical(folder, out.path()) and may_replace == given.replace
+  }
+
   // The cards and the list are both of just the passes that it found.
   claim before card_folder.save(_, search, found, _) { was_found(search, found) }
   claim before Search.listing(search, found) { was_found(search, found) }

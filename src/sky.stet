@@ -30,6 +30,13 @@ pub fn Sky.sight_at(self, second: Int) -> Sight {
     @skyline.passed_behind(@look_at(second), @look_at(second + 1)).is_empty()
   }
 
+  // It's only called blocked for one of those reasons, so no good pass is turned down.
+  claim if result == :blocked and @is_above_skyline(@look_at(second)) {
+    not @skyline.passed_behind(@look_at(second), @look_at(second + 1)).is_empty()
+  }
+
+  claim (result != :below_horizon) == @station.is_above_horizon(@orbit.position_at(second))
+
   if not @station.is_above_horizon(@orbit.position_at(second)) { return :below_horizon }
   if @hidden_by(second).is_empty() { :clear } else { :blocked }
 }
