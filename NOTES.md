@@ -7,6 +7,17 @@
   buildings at either end counts as blocked.
 - **How simple is the orbit?** It's a fixed circle, with no drag and no drift from the Earth's
   bulge. That suits a rehearsal. A real low satellite strays from it by minutes in a day.
+- **May a clear stretch be rounded up?** It's counted in whole seconds, so it can be listed as up
+  to a second longer than it is. The README's 301 s is really 300.95, and gets a card with
+  `--min-clear 301s`. Counting only seconds that are clear throughout would rule that out, and take
+  a second off every stretch.
+- **Should one endless pass refuse the whole search?** It does, so a satellite that drifts slowly
+  just below the geostationary height may get no cards, even for whole passes within the search.
+  The alternative is to leave that pass out, and say so.
+- **Does a card have to print on one sheet?** It has no page settings, so you have to scale it
+  yourself. With Chromium's own scale, upright paper cuts off its right edge, and A4 on its side
+  puts its last lines on a second sheet. The alternative is to shrink every card to one sheet,
+  however long its table.
 
 ## Rules that must always hold
 1. A pass gets a card if, and only if, it stays above the skyline for the required time.
@@ -31,6 +42,7 @@
   key says how far. In a pass of over a day, a mark's time says which day it's on, as in `06:00+2d`.
 - Skyline readings aren't sorted. If they go anticlockwise, or more than once around, the file is
   refused. Elevations are from 0 to 90, so a skyline can't dip below the level horizon.
+- A skyline's column names are in lower case. Other columns are ignored, even one called `Name`.
 - An orbit is from 100 km to 1.5 million km high, and a search lies within the years 1 to 9998.
 - The start's offset from UTC holds for the whole search, with no daylight saving.
 - If the satellite is blocked at its highest, that row of the table says so in words.

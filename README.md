@@ -39,7 +39,7 @@ disc flat, like a compass, with N to the north.
 Turn clockwise once, starting anywhere, and write the compass bearing and the protractor's
 elevation of each corner in a CSV file. The skyline runs straight from each reading to the next,
 and from the last back to the first. For a wall, write two readings at the same bearing. A name
-is optional, and is for what stands between that reading and the next.
+is optional, though its comma isn't, and is for what stands between that reading and the next.
 
     bearing,elevation,name
     22,5,
