@@ -263,6 +263,7 @@ fn follow(rise: Int, latest: Int, sight_at: pure fn(Int) -> Sight) -> Pass {
 
   var stretches = List<Stretch>(), next = rise
   while sight_at(next) != :below_horizon {
+    // The stretches leave no gap, which is why their seconds add up to the length of the pass.
     invariant fills(stretches, rise, next)
     invariant next <= latest and stays_up(rise, next - 1, sight_at)
     invariant if stretches.last() is some(last) { sight_at(next) != last.sight() }
