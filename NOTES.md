@@ -1,19 +1,6 @@
 # Notes
 
 ## Open questions about the spec
-- **Is the required time unbroken?** "Stays above" is read as one unbroken stretch. Two clear
-  minutes on each side of a tower don't make four.
-- **Where does a pass begin and end?** It's read as horizon to horizon, so that the time behind
-  buildings at either end counts as blocked.
-- **How simple is the orbit?** It's a fixed circle, with no drag and no drift from the Earth's
-  bulge. That suits a rehearsal. A real low satellite strays from it by minutes in a day.
-- **May a clear stretch be rounded up?** It's counted in whole seconds, so it can be listed as up
-  to a second longer than it is. The README's 301 s is really 300.95, and gets a card with
-  `--min-clear 301s`. Counting only seconds that are clear throughout would rule that out, and take
-  a second off every stretch.
-- **Should one endless pass refuse the whole search?** It does, so a satellite that drifts slowly
-  just below the geostationary height may get no cards, even for whole passes within the search.
-  The alternative is to leave that pass out, and say so.
 - **Does a card have to print on one sheet?** It has no page settings, so you have to scale it
   yourself. With Chromium's own scale, upright paper cuts off its right edge, and A4 on its side
   puts its last lines on a second sheet. The alternative is to shrink every card to one sheet,
@@ -28,8 +15,13 @@
 6. If I aim where the card says, when it says, I'm aiming at the satellite.
 
 ## Other rules
-- Time goes in whole seconds, and each is judged by where the satellite is as it begins. Leap
-  seconds are ignored.
+- The required time is one unbroken stretch. Two clear minutes on each side of a tower don't make
+  four.
+- A pass runs from horizon to horizon, so the time behind buildings at either end counts as blocked.
+- The orbit that `--altitude` and `--inclination` give is a fixed circle, with no drag and no drift
+  from the Earth's bulge.
+- Time goes in whole seconds, and each is judged by where the satellite is as it begins. So a
+  stretch may be listed as up to a second longer than it is. Leap seconds are ignored.
 - If the satellite goes behind something and is out again by the next second, as at a thin mast or
   the corner of a roof, that second is blocked. A mast with no width counts too.
 - Exactly on the skyline, or on the edge of a wall, counts as blocked.
@@ -37,7 +29,7 @@
 - A pass that's under way at the start or the end of the search is included whole, so a card can
   begin before `--start`.
 - If the satellite is still up 7 days beyond either end of the search, as a geostationary one is,
-  the run is refused, since there's no whole pass.
+  the whole search is refused, even if it has other passes that are whole.
 - A pass of over 30 minutes has its marks further apart, so that there are at most 30. The card's
   key says how far. In a pass of over a day, a mark's time says which day it's on, as in `06:00+2d`.
 - Skyline readings aren't sorted. If they go anticlockwise, or more than once around, the file is
