@@ -47,6 +47,23 @@ test "a card grows to hold a long table" {
   expect card_at_zero(equatorial_sky("0,10,{long_name}")).contains(`width="1188" height="1`)
 }
 
+type Few = Int where 0 <= it <= 40
+
+// A higher orbit has more marks, each post adds two rows, and a longer name adds lines to a row.
+test "any table lies on the card, above the small print" (height: Few, posts: Few, words: Few) {
+  readings = List.filled_by(posts, at => {
+    bearing = 91.0 + 4.0 * F64(at)
+    "{bearing},0,\n{bearing},90,{"very ".repeat(words)}tall\n{bearing + 1.0},90,\n{bearing + 1.0},0,\n"
+  })
+
+  flat = equatorial_sky("0,0,\n{readings.join("")}")
+  shapes.expect_table_to_fit(card_at_zero(Sky {
+    ..flat,
+    orbit: Orbit { ..flat.orbit, altitude_km: 500.0 + 50.0 * F64(height) },
+    station: earth.Station(earth.Place { latitude: 10.0, longitude: 0.0 }, 0.0),
+  }))
+}
+
 fn expect_notes_to_fit(svg: Str) {
   row_width = shapes.find(svg, "rect", "blocked-row")[0].number("width")
   for line in shapes.find(svg, "text", "note") {

@@ -2,6 +2,7 @@
 import server/scenarios {
   CommandResult, check_concurrent, read_file, run_command, set_disk_fault, write_file,
 }
+import ./shapes
 
 // The satellite flies east along the equator, and is overhead at midnight. It comes round again
 // every 6,077 seconds. A later option overrides an earlier one.
@@ -123,6 +124,34 @@ test "only a usable pass is saved, and midnight doesn't split its card" with sce
     ] {
       expect svg.contains(words)
     }
+  })
+}
+
+const nairobi_roof: Str = embed "../examples/nairobi-roof.csv"
+const from_the_roof = "--start 2027-01-07T22:30:00+03:00 --latitude -1.2795 --longitude 36.8165 --height 1680 --skyline roof.csv"
+
+test "a table of 28 rows is all on its card" with scenarios {
+  with_tool(() => {
+    write_file("roof.csv", nairobi_roof)
+    expect run_command("{from_the_roof} --altitude 1400 --inclination 51.6 --out cards")
+      == CommandResult {
+        stdout: """
+          Date        Rise      Set       Peak  Length   Clear  Blocked  Unbroken  Card
+          2027-01-08  03:00:22  03:15:59    9°   937 s   314 s    623 s     293 s  1
+          2027-01-08  04:56:22  05:19:24   70°  1382 s  1118 s    264 s    1118 s  2
+          2027-01-08  06:57:28  07:17:14   20°  1186 s   723 s    463 s     581 s  3
+          2027-01-08  15:18:43  15:37:49   18°  1146 s   397 s    749 s     250 s  4
+          2027-01-08  17:16:15  17:39:22   78°  1387 s   918 s    469 s     918 s  5
+          2027-01-08  19:19:03  19:35:47   11°  1004 s   424 s    580 s     251 s  6
+
+          6 cards from 6 passes. A card needs 120 s clear without a break. Times are UTC+03:00.
+
+          """,
+      }
+
+    svg = read_file("cards/pass-2027-01-08-151843.svg") else panic("there's a card")
+    expect shapes.find(svg, "g", "row")[1..].size == 28
+    shapes.expect_table_to_fit(svg)
   })
 }
 

@@ -18,6 +18,14 @@ fn read_shape(piece: Str) -> Shape? {
   Shape { tag, attributes: " {try attributes}", words: try words }
 }
 
+// Returns the width and the height of what a browser shows of a picture, at one pixel to a unit.
+pub fn visible_size(svg: Str) -> Vec2<F64> {
+  root = svg.split('<').get(1) else panic("there's a tag")
+  frame = read_shape(root.replace("\"", "'")) else panic("it's the svg element")
+  expect frame.attribute("viewBox") == "0 0 {frame.number("width")} {frame.number("height")}"
+  vec2(frame.number("width"), frame.number("height"))
+}
+
 fn Shape.attribute(self, name: Str) -> Text? {
   rest = try @attributes.cut_text(" {name}='").1
   rest.cut('\'').0
@@ -27,6 +35,13 @@ pub fn Shape.has_class(self, class: Str) -> Bool { @attribute("class")?.words().
 
 pub fn Shape.number(self, name: Str) -> F64 {
   @attribute(name)?.to_float() else panic("{name} is a number")
+}
+
+// Returns where a group puts the origin of what's in it.
+pub fn Shape.origin(self) -> Vec2<F64> {
+  shift = @attribute("transform") else panic("it's a group")
+  (x, y) = shift.trim_prefix("translate(").trim_suffix(")").cut(' ')
+  vec2(x.to_float() else panic("x is a number"), y?.to_float() else panic("y is a number"))
 }
 
 // Returns the centre of a circle, or the middle of a small, centred text.
@@ -84,4 +99,30 @@ pub fn is_filled(outlines: [List<Vec2<F64>>], point: Vec2<F64>) -> Bool {
   }
 
   is_inside
+}
+
+// Letters reach at most their size above their line, and a quarter of it below.
+pub fn expect_table_to_fit(svg: Str) {
+  size = visible_size(svg)
+  paper = find(svg, "rect", "paper")[0]
+  expect vec2(paper.number("width"), paper.number("height")) == size
+
+  small_print = find(svg, "text", "small").last() else panic("there's small print")
+  expect small_print.number("y") + 11.0 / 4.0 <= size.y
+
+  corner = find(svg, "g", "table")[0].origin()
+  room = vec2(size.x, small_print.number("y") - 11.0) - corner
+  for sight in ["clear", "blocked", "below_horizon"] {
+    for shade in find(svg, "rect", "{sight}-row") {
+      expect shade.number("x") + shade.number("width") <= room.x
+      expect shade.number("y") + shade.number("height") <= room.y
+    }
+  }
+
+  rows = svg.split_text("<g class='row'").list()[1..]
+  for at, row in find(svg, "g", "row") {
+    for line in find(rows[at], "text", "note") {
+      expect row.origin().y + line.number("y") + 13.0 / 4.0 <= room.y
+    }
+  }
 }
