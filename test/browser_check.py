@@ -3,6 +3,7 @@
 import os
 import subprocess
 import sys
+import xml.etree.ElementTree as ElementTree
 from pathlib import Path
 
 import browser
@@ -10,6 +11,10 @@ import browser
 ROOF = Path(__file__).resolve().parent.parent / "examples" / "nairobi-roof.csv"
 NAIROBI = "--start 2027-01-07T22:30:00+03:00 --latitude -1.2795 --longitude 36.8165 --height 1680"
 EXAMPLE = f"{NAIROBI} --altitude 550 --inclination 97.6 --node 93 --phase 20"
+HIGHER = f"{NAIROBI} --altitude 1400 --inclination 51.6"
+
+# Chromium crops to whole pixels, which are this many millimetres.
+ROUNDING = 25.4 / 96
 
 
 def make_cards(folder, options, skyline=ROOF):
@@ -20,11 +25,29 @@ def make_cards(folder, options, skyline=ROOF):
     return cards
 
 
+def card_with_name(folder, name):
+    skyline = Path(f"{folder}.csv")
+    skyline.write_text(f"bearing,elevation,name\n0,10,{name}\n", encoding="utf-8")
+    return make_cards(folder, f"{EXAMPLE} --span 3h", skyline)[0]
+
+
 def check_print(card):
     printout = browser.print_out(card)
     sizes = [(round(sheet.width), round(sheet.height)) for sheet in printout.sheets]
     assert sizes == [(297, 210)], f"{card} is printed on {sizes}"
     assert printout.sheets[0].inset(10).holds(printout.paper), (card, printout.paper)
+
+    # The card is whole, keeps its shape, and is about as large as there's room for.
+    paper, root = printout.paper, ElementTree.parse(card).getroot()
+    scale = paper.height / float(root.get("height"))
+    assert all(clip.inset(-ROUNDING).holds(paper) for clip in printout.clips), (card, printout.clips)
+    assert abs(paper.width / float(root.get("width")) / scale - 1) < 0.002, (card, paper)
+    assert paper.height > 185, (card, paper)
+
+    # The words run down to the last line, and the browser adds no header or footer in the margin.
+    assert all(paper.holds(word) for word in printout.words), card
+    last_line = paper.top - scale * float(root[-1].get("y"))
+    assert abs(min(word.bottom for word in printout.words) - last_line) < ROUNDING, card
 
 
 if __name__ == "__main__":
@@ -32,4 +55,7 @@ if __name__ == "__main__":
         Path(os.environ["SKIP_FILE"]).write_text("Chromium isn't installed")
         sys.exit()
 
-    check_print(make_cards("example", EXAMPLE)[0])
+    cards = make_cards("example", EXAMPLE) + make_cards("higher", HIGHER)
+    cards += [card_with_name(f"words{count}", "very " * count) for count in [100, 1000, 10_000]]
+    for card in cards:
+        check_print(card)
