@@ -1,10 +1,7 @@
 # Notes
 
 ## Open questions about the spec
-- **Does a card have to print on one sheet?** It has no page settings, so you have to scale it
-  yourself. With Chromium's own scale, upright paper cuts off its right edge, and A4 on its side
-  puts its last lines on a second sheet. The alternative is to shrink every card to one sheet,
-  however long its table.
+None.
 
 ## Rules that must always hold
 1. A pass gets a card if, and only if, it stays above the skyline for the required time.
@@ -13,6 +10,7 @@
 4. A pass's clear and blocked seconds add up exactly to its length.
 5. When a card says that the satellite is clear, it isn't behind a building.
 6. If I aim where the card says, when it says, I'm aiming at the satellite.
+7. Nothing on a card is cut off, on screen or on its one printed sheet.
 
 ## Other rules
 - The required time is one unbroken stretch. Two clear minutes on each side of a tower don't make

@@ -23,8 +23,12 @@ That prints:
 
     2 cards from 4 passes. A card needs 120 s clear without a break. Times are UTC+03:00.
 
-Open cards/pass-2027-01-07-235351.svg in a browser, or print it to fit A4 on its side. Hold the
-disc flat, like a compass, with N to the north.
+Open cards/pass-2027-01-07-235351.svg in a browser. Hold the disc flat, like a compass, with N to
+the north.
+
+With the browser's print settings untouched, a card comes out whole on one A4 sheet on its side,
+with at least 10 mm blank at each edge. It's scaled evenly, so the disc stays round. A card with a
+long table shrinks to fit too, however long the table is, so a very long one has small type.
 
 - `--node` is the right ascension of the orbit's ascending node, and `--phase` is how far past that
   node the satellite is at the start. `--help` lists every option.
@@ -95,13 +99,16 @@ only tested. Given its answers, these things are proved.
 to aim by.
 - The tests in src/ read the SVG back: the compass, the shaded buildings, the track, its times and
   its arrow, the timeline, the table's words, and the style that tells blocked from clear. They
-  check that names fit, by Helvetica's widths. They also try masts with no width, a failing disk, an
-  interrupted run, and two runs at once.
+  check that names fit, by Helvetica's widths, and that all of a table lies on the card, above the
+  small print. They also try masts with no width, a failing disk, an interrupted run, and two runs
+  at once.
 - test/cross_check.py compares the list and each card's heading, table, skyline, tracks and
   timeline with a separate model, on 127 random surveys. They go from 100 km to 1.5 million km
   high, at any tilt, from pole to pole, with skylines that start anywhere. It needs Python 3.10 or
   later.
-- Nothing has been compared with a real satellite, and no test shows a card in a browser.
+- test/browser_check.py prints cards from Chromium, with tables of up to thousands of lines, and
+  measures the sheet, the margins and the scale in the PDF. It's skipped if there's no Chromium.
+- Nothing has been compared with a real satellite, or tried in another browser or on a printer.
 
 **Checked as it runs** are the ranges of the options and of the readings.
 

@@ -36,4 +36,8 @@ text { font: 13px Helvetica, Arial, "Liberation Sans", sans-serif; fill: #1d2b36
 .station { fill: #6a1b9a; stroke: #fff }
 .map .clear-track { stroke-width: 3 }
 .map .blocked-track { stroke-width: 2 }
+/* A browser prints its header and footer in a page's margin, so the blank edge is padding instead.
+   It has to be 10 mm after the browser's rounding. The viewBox scales the card evenly to fit. */
+@page { size: A4 landscape; margin: 0 }
+@media print { :root { box-sizing: border-box; width: 100%; height: 100%; padding: 11mm } }
 </style>
