@@ -159,3 +159,24 @@ test "the small print says which north the bearings go by" {
   expect shapes.find(svg, "text", "small").last()?.words
     == "Orbit 600 km, inclination 2°, node 100°, phase 1° at 1970-01-01T03:00:00+03:00. Seen from -1.5°, 3°. Bearings are {north}."
 }
+
+test "the small print stays on the card when its numbers were pasted from a calculator" {
+  flat = equatorial_sky("0,0,")
+  third = 1.0 / 3.0
+  svg = card_at_zero(Sky {
+    ..flat,
+    orbit: Orbit {
+      altitude_km: 600.0 + third,
+      inclination: third,
+      node: 100.0 + third,
+      phase: third,
+      epoch: 0,
+    },
+    station: earth.Station(earth.Place { latitude: -third, longitude: third }, 0.0),
+    declination: -third,
+  })
+
+  line = shapes.find(svg, "text", "small").last() else panic("there's small print")
+  expect line.words.ends_with("-0.3333333333333333°.")
+  expect line.number("x") + line.width(11.0) <= shapes.visible_size(svg).x
+}
