@@ -1,9 +1,11 @@
 """Opens a card in Chromium, with its settings untouched, for browser_check.py."""
+import json
 import re
 import shutil
 import subprocess
 import zlib
 from dataclasses import dataclass, field
+from pathlib import Path
 
 CHROMIUM = shutil.which("chromium") or shutil.which("chromium-browser")
 MM_PER_POINT = 25.4 / 72
@@ -40,6 +42,24 @@ class Box:
                 and self.bottom <= other.bottom and other.top <= self.top)
 
 
+# The map's ground is left out, since it's meant to be cropped to a circle.
+MEASURE = """<script>
+const shapes = [...document.querySelectorAll("svg, text, rect, circle, path")];
+document.body.textContent = JSON.stringify(shapes
+  .filter(shape => !shape.closest("clipPath, [clip-path]"))
+  .map(shape => [shape.textContent || shape.getAttribute("class"), shape.getBoundingClientRect()]));
+</script>"""
+
+
+def show(card):
+    """Returns the words or the class of each shape, and its box in pixels. The card comes first."""
+    svg = Path(card).read_text(encoding="utf-8")
+    Path("card.html").write_text(f"<meta charset=utf-8>{svg}{MEASURE}", encoding="utf-8")
+    shapes = json.loads(re.search("<body>(.*)", chromium("--dump-dom", "card.html"))[1]
+                        .removesuffix("</body></html>"))
+    return [(name, Box(at["left"], -at["bottom"], at["right"], -at["top"])) for name, at in shapes]
+
+
 @dataclass
 class Printout:
     """Lengths are in millimetres, from the bottom left of the first sheet."""
@@ -51,9 +71,7 @@ class Printout:
 
 def print_out(card):
     chromium("--print-to-pdf=card.pdf", card)
-    with open("card.pdf", "rb") as file:
-        pdf = file.read()
-
+    pdf = Path("card.pdf").read_bytes()
     printout = Printout([Box(*(float(each) * MM_PER_POINT for each in box.split()))
                          for box in re.findall(rb"/MediaBox \[(.*?)\]", pdf)])
     first = re.search(rb"/Contents (\d+) 0 R", pdf)[1]

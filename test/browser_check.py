@@ -1,5 +1,5 @@
 #!/usr/bin/env python3
-"""Prints the built program's cards from Chromium, and measures what comes out."""
+"""Shows and prints the built program's cards in Chromium, and measures what comes out."""
 import os
 import subprocess
 import sys
@@ -12,6 +12,13 @@ ROOF = Path(__file__).resolve().parent.parent / "examples" / "nairobi-roof.csv"
 NAIROBI = "--start 2027-01-07T22:30:00+03:00 --latitude -1.2795 --longitude 36.8165 --height 1680"
 EXAMPLE = f"{NAIROBI} --altitude 550 --inclination 97.6 --node 93 --phase 20"
 HIGHER = f"{NAIROBI} --altitude 1400 --inclination 51.6"
+
+# These have the longest numbers that a card can show, and times that are days after the rise.
+TINY = "0.0000012345678901234567"
+PRECISE = (f"--altitude 550.1234567890123 --inclination {TINY} --node=-{TINY} --phase=-{TINY}"
+           f" --latitude=-{TINY} --longitude=-{TINY} --declination=-{TINY}"
+           " --start 2027-01-07T22:30:00+03:00 --span 2h")
+CIRCLING = f"{NAIROBI} --altitude 250000 --inclination 60 --phase 90 --latitude 80 --span 1h"
 
 # Chromium crops to whole pixels, which are this many millimetres.
 ROUNDING = 25.4 / 96
@@ -29,6 +36,13 @@ def card_with_name(folder, name):
     skyline = Path(f"{folder}.csv")
     skyline.write_text(f"bearing,elevation,name\n0,10,{name}\n", encoding="utf-8")
     return make_cards(folder, f"{EXAMPLE} --span 3h", skyline)[0]
+
+
+def check_screen(card):
+    (_, frame), *shapes = browser.show(card)
+    assert frame.width == 1188 and len(shapes) > 100, (card, frame)
+    for name, box in shapes:
+        assert frame.holds(box), f"{card} cuts off {name}"
 
 
 def check_print(card):
@@ -57,5 +71,8 @@ if __name__ == "__main__":
 
     cards = make_cards("example", EXAMPLE) + make_cards("higher", HIGHER)
     cards += [card_with_name(f"words{count}", "very " * count) for count in [100, 1000, 10_000]]
+    cards += make_cards("precise", PRECISE) + make_cards("circling", CIRCLING)
+    cards.append(card_with_name("wide", " ".join(letter * 40 for letter in "W@Щ塔🏢")))
     for card in cards:
+        check_screen(card)
         check_print(card)
