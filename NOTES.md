@@ -36,6 +36,7 @@ None.
 - An orbit is from 100 km to 1.5 million km high, and a search lies within the years 1 to 9998.
 - The start's offset from UTC holds for the whole search, with no daylight saving.
 - If the satellite is blocked at its highest, that row of the table says so in words.
+- Small print that's too long for the card's width goes on a second line, and the card grows by it.
 - A label that has no room on the disc or the map is left out. The table has every mark.
 - `--replace` deletes the old cards before it saves the new ones. If a run is interrupted, the
   folder has only some of one run's cards.

@@ -106,8 +106,10 @@ to aim by.
   timeline with a separate model, on 127 random surveys. They go from 100 km to 1.5 million km
   high, at any tilt, from pole to pole, with skylines that start anywhere. It needs Python 3.10 or
   later.
-- test/browser_check.py prints cards from Chromium, with tables of up to thousands of lines, and
-  measures the sheet, the margins and the scale in the PDF. It's skipped if there's no Chromium.
+- test/browser_check.py has Chromium check that every word and shape lies on the card, with tables
+  of up to thousands of lines, the longest numbers and names in wide scripts. It prints each card
+  too, and measures the sheet, the margins and the scale in the PDF. It's skipped if there's no
+  Chromium.
 - Nothing has been compared with a real satellite, or tried in another browser or on a printer.
 
 **Checked as it runs** are the ranges of the options and of the readings.

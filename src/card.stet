@@ -12,7 +12,8 @@ import ./timeline
 
 const style: Html = embed "card_style.html"
 
-// These are the proportions of A4 on its side. A card grows taller if its table needs more room.
+// These are the proportions of A4 on its side. A card grows taller if its table or its small print
+// needs more room.
 const width = 1188.0
 const least_height = 840.0
 const margin = 36.0
@@ -24,6 +25,8 @@ const table_width = width - margin - table_corner.x
 const line_height = 18.0
 const note_left = 282.0
 const note_type_size = 13.0
+const small_type_size = 11.0
+const small_line_height = 14.0
 
 const weekdays = ["Monday", "Tuesday", "Wednesday", "Thursday", "Friday", "Saturday", "Sunday"]
 
@@ -44,7 +47,9 @@ pub fn is_file_name(name: Str) -> Bool {
 pub fn draw(search: Search, pass: Pass, number: Int, total: Int) -> Text {
   rows = pointing.rows(search.sky, pass, search.zone)
   (pointing_table, table_height) = draw_table(rows, pass, search.zone)
-  height = max(least_height, table_corner.y + table_height + 50.0)
+  small_lines = drawing.wrap(small_print(search), small_type_size, width - margin)
+  overflow = small_line_height * F64(small_lines.size - 1)
+  height = max(least_height, table_corner.y + table_height + 50.0) + overflow
   content = Html.join([
     rectangle("paper", vec2(0.0, 0.0), vec2(width, height)),
     draw_heading(pass, search.zone, number, total),
@@ -53,7 +58,7 @@ pub fn draw(search: Search, pass: Pass, number: Int, total: Int) -> Text {
     group("timeline", vec2(margin, 760.0), timeline.draw(pass, search.zone)),
     group("map", map_centre, ground_map.draw(search.sky, pass, search.zone)),
     group("table", table_corner, pointing_table),
-    text("small quiet", vec2(margin, height - 22.0), small_print(search)),
+    draw_small_print(small_lines, height - overflow - 22.0),
   ])
 
   (across, down) = (drawing.number(width), drawing.number(height))
@@ -138,6 +143,12 @@ fn draw_cells(class: Str, top: F64, cells: [Text; 4], note: [Text]) -> Html {
   }
 
   group("row", vec2(0.0, top + 13.0), Html.join(parts))
+}
+
+fn draw_small_print(lines: [Text], first_y: F64) -> Html {
+  Html.join(List.filled_by(lines.size, index => {
+    text("small quiet", vec2(margin, first_y + small_line_height * F64(index)), lines[index])
+  }))
 }
 
 // A loose card still says what it was made from.

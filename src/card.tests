@@ -161,7 +161,7 @@ test "the small print says which north the bearings go by" {
 }
 
 test "the small print stays on the card when its numbers were pasted from a calculator" {
-  flat = equatorial_sky("0,0,")
+  flat = equatorial_sky("0,10,{each("", "very ".repeat(200))}")
   third = 1.0 / 3.0
   svg = card_at_zero(Sky {
     ..flat,
@@ -176,7 +176,13 @@ test "the small print stays on the card when its numbers were pasted from a calc
     declination: -third,
   })
 
-  line = shapes.find(svg, "text", "small").last() else panic("there's small print")
-  expect line.words.ends_with("-0.3333333333333333°.")
-  expect line.number("x") + line.width(11.0) <= shapes.visible_size(svg).x
+  [first, second] = shapes.small_print(svg) else panic("it takes two lines")
+  expect "{first.words} {second.words}"
+    == "Orbit {600.0 + third} km, inclination {third}°, node {100.0 + third}°, phase {third}° at 1970-01-01T03:00:00+03:00. Seen from {-third}°, {third}°. Bearings are by compass, declination {-third}°."
+  expect second.number("y") >= first.number("y") + 11.0
+  for line in [first, second] {
+    expect line.number("x") + line.width(11.0) <= shapes.visible_size(svg).x
+  }
+
+  shapes.expect_table_to_fit(svg)
 }

@@ -101,17 +101,23 @@ pub fn is_filled(outlines: [List<Vec2<F64>>], point: Vec2<F64>) -> Bool {
   is_inside
 }
 
+// Returns its lines, which are the last words on a card.
+pub fn small_print(svg: Str) -> List<Shape> {
+  lines = find(svg, "text", "small")
+  first = lines.find_where(line => line.words.starts_with("Orbit ")) else panic("it's there")
+  copy lines[first..]
+}
+
 // Letters reach at most their size above their line, and a quarter of it below.
 pub fn expect_table_to_fit(svg: Str) {
   size = visible_size(svg)
   paper = find(svg, "rect", "paper")[0]
   expect vec2(paper.number("width"), paper.number("height")) == size
 
-  small_print = find(svg, "text", "small").last() else panic("there's small print")
-  expect small_print.number("y") + 11.0 / 4.0 <= size.y
+  for line in small_print(svg) { expect line.number("y") + 11.0 / 4.0 <= size.y }
 
   corner = find(svg, "g", "table")[0].origin()
-  room = vec2(size.x, small_print.number("y") - 11.0) - corner
+  room = vec2(size.x, small_print(svg)[0].number("y") - 11.0) - corner
   for sight in ["clear", "blocked", "below_horizon"] {
     for shade in find(svg, "rect", "{sight}-row") {
       expect shade.number("x") + shade.number("width") <= room.x
