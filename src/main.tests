@@ -155,6 +155,47 @@ test "a table of 28 rows is all on its card" with scenarios {
   })
 }
 
+const polar_orbit = "--altitude 550 --inclination 97.6 --node 93 --phase 20 --span 3h"
+const tank = "262,4,\n262,36,Water tank\n274,36,Water tank\n274,5,\n"
+
+fn card_with_tank(skyline: Str) -> Text {
+  write_file("roof.csv", skyline)
+  expect run_command("{from_the_roof} {polar_orbit} --out cards --replace") == CommandResult {
+    stdout: """
+      Date        Rise      Set          Peak  Length  Clear  Blocked  Unbroken  Card
+      2027-01-07  23:53:51  00:05:33+1d   37°   702 s  560 s    142 s     306 s  1
+
+      1 card from 1 pass. A card needs 120 s clear without a break. Times are UTC+03:00.
+
+      """,
+  }
+
+  read_file("cards/pass-2027-01-07-235351.svg") else panic("there's a card")
+}
+
+fn expect_the_tank_to_be_read(skyline: Str) {
+  svg = card_with_tank(skyline)
+  expect shapes.find(svg, "text", "landmark").map(label => label.words) == ["Water tank"]
+  expect svg == card_with_tank("bearing,elevation,name\n{tank}")
+}
+
+fn refusal_of(skyline: Str) -> Text {
+  write_file("roof.csv", skyline)
+  refusal("{from_the_roof} {polar_orbit}")
+}
+
+test "capitals in the header give the same list and the same card" with scenarios {
+  header = each("bearing,elevation,Name", "Bearing,Elevation,Name", "Bearing,ELEVATION,Name")
+  with_tool(() => expect_the_tank_to_be_read("{header}\n{tank}"))
+}
+
+test "two columns that spell elevation are refused" with scenarios {
+  with_tool(() => {
+    expect refusal_of("bearing,elevation,Elevation\n262,4,9\n262,36,9\n274,36,9\n274,5,9\n")
+      == "passcards: roof.csv: two columns have the same name, on line 1\n"
+  })
+}
+
 test "cards are numbered in time order" with scenarios {
   with_tool(() => {
     expect run_command("{overhead} --out cards").exit_code == 0
