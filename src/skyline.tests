@@ -91,6 +91,66 @@ test "the edge of a wall is as high as its top, wherever the survey starts" (
   }
 }
 
+// Every cell is different, so one that's read as another column's would show.
+const survey: List<(Text, List<Text>)> = [
+  ("bearing", ["10", "20", "30"]),
+  ("elevation", ["11", "21", "31"]),
+  ("name", ["", "McMillan HALL", ""]),
+  ("Note", ["12", "22", "32"]),
+  ("note", ["13", "23", "33"]),
+  ("Names", ["14", "24", "34"]),
+]
+
+fn expect_the_survey(text: Str) {
+  skyline = parse(text)
+  expect skyline.first_bearing == 10.0
+  expect skyline.corners[..3] == [
+    Corner { turn: 0.0, elevation: 11.0, name: none },
+    Corner { turn: 10.0, elevation: 21.0, name: "McMillan HALL" },
+    Corner { turn: 20.0, elevation: 31.0, name: none },
+  ]
+  expect skyline.corners.size == 4
+}
+
+// How someone typed a heading. Each bit of `capitals` is for one letter.
+type Typing { place: u8, capitals: u16, is_spaced: Bool }
+
+fn Typing.spell(self, word: Str) -> Text {
+  letters = List.filled_by(word.size, at => {
+    if ((@capitals >> at) & 1) == 1 { word[at..at + 1].upper_ascii() } else { word[at..at + 1] }
+  })
+
+  if @is_spaced { " {letters.join("")}\t" } else { letters.join("") }
+}
+
+// Returns the header and the rows of `survey`, with its columns in any order.
+fn typed_survey(typings: [Typing; 6]) -> List<List<Text>> {
+  columns = List.filled_by(6, at => at).sorted_by(at => typings[at].place)
+  header = columns.map(at => if at < 3 { typings[at].spell(survey[at].0) } else { survey[at].0 })
+  [header] + List.filled_by(3, row => columns.map(at => survey[at].1[row]))
+}
+
+fn file_of(rows: [List<Text>]) -> Text { rows.map(cells => cells.join(",")).join("\n") }
+
+test "columns are found in any order and any capitals, and others are ignored" (
+  typings: [Typing; 6],
+) {
+  expect_the_survey(file_of(typed_survey(typings)))
+}
+
+test "a column that's there twice is refused, however each is spelled" (
+  typings: [Typing; 6],
+  again: Typing,
+) {
+  var rows = typed_survey(typings)
+  heading = again.spell(each("bearing", "elevation", "name"))
+  for at, edit cells in rows {
+    cells.insert(again.place % 7, if at == 0 { heading } else { "40" })
+  }
+
+  expect complaint(file_of(rows)) == "two columns have the same name, on line 1"
+}
+
 test "a bad survey is refused" {
   expect complaint(each("", "bearing,elevation\n")) == "there are no readings"
   expect measured("0,5\n160,5\n17,5\n180,5") fails Problem.not_clockwise(4)
