@@ -1,7 +1,9 @@
 # Notes
 
 ## Open questions about the spec
-None.
+- **May two of a skyline's other columns have just the same heading?** `note,note` is refused, as it
+  always was, while `Note,note` is accepted. So here capitals decide whether a file is read, though
+  never what it gives. The alternative is to ignore both columns.
 
 ## Rules that must always hold
 1. A pass gets a card if, and only if, it stays above the skyline for the required time.
@@ -11,6 +13,8 @@ None.
 5. When a card says that the satellite is clear, it isn't behind a building.
 6. If I aim where the card says, when it says, I'm aiming at the satellite.
 7. Nothing on a card is cut off, on screen or on its one printed sheet.
+8. The same readings give the same list and the same cards, however the header is capitalised.
+9. No number in a skyline is ever read as another column's.
 
 ## Other rules
 - The required time is one unbroken stretch. Two clear minutes on each side of a tower don't make
@@ -32,7 +36,6 @@ None.
   key says how far. In a pass of over a day, a mark's time says which day it's on, as in `06:00+2d`.
 - Skyline readings aren't sorted. If they go anticlockwise, or more than once around, the file is
   refused. Elevations are from 0 to 90, so a skyline can't dip below the level horizon.
-- A skyline's column names are in lower case. Other columns are ignored, even one called `Name`.
 - An orbit is from 100 km to 1.5 million km high, and a search lies within the years 1 to 9998.
 - The start's offset from UTC holds for the whole search, with no daylight saving.
 - If the satellite is blocked at its highest, that row of the table says so in words.

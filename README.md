@@ -51,6 +51,9 @@ is optional, though its comma isn't, and is for what stands between that reading
     51,29,Library
     51,6,
 
+The three columns can be in any order, and their headings in any mix of capitals and small letters.
+A file that has one of them twice is refused. Other columns are ignored.
+
 The example in examples/ is made up, so measure your own.
 
 ## What's proved, and what's tested

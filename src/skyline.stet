@@ -44,6 +44,7 @@ Problem is Shown {
 pub fn parse(text: Str) -> Skyline {
   options = csv.RecordOptions { allow_missing: ["name"], trim_cells: true }
   var reader = csv.named_reader(text, ',')
+  reader.rename_columns(column_name)
   if not reader.next() { fail Problem.no_readings }
 
   first = reader.decode<Reading>(options)
@@ -64,6 +65,12 @@ pub fn parse(text: Str) -> Skyline {
 
   corners.push(first.corner_at(360.0))
   Skyline { first_bearing: first.bearing, corners }
+}
+
+// Other headings are left as they are, so that columns called Note and note don't clash.
+fn column_name(heading: Str) -> Text {
+  name = heading.trim().lower_ascii()
+  if csv.column_names<Reading>().has(name) { name } else { heading }
 }
 
 // `laps` is how many times north was passed on the way. Both branches are the same sum, written so
