@@ -128,7 +128,26 @@ test "only a usable pass is saved, and midnight doesn't split its card" with sce
 }
 
 const nairobi_roof: Str = embed "../examples/nairobi-roof.csv"
+const polar_orbit = "--altitude 550 --inclination 97.6 --node 93 --phase 20 --span 3h"
 const from_the_roof = "--start 2027-01-07T22:30:00+03:00 --latitude -1.2795 --longitude 36.8165 --height 1680 --skyline roof.csv"
+
+test "the README's example gives its list, with or without its rows' last commas" with scenarios {
+  with_tool(() => {
+    write_file("roof.csv", nairobi_roof.replace(",\n", each(",\n", "\n")))
+    expect run_command("{from_the_roof} {polar_orbit} --span 24h --out cards") == CommandResult {
+      stdout: """
+        Date        Rise      Set          Peak  Length  Clear  Blocked  Unbroken  Card
+        2027-01-07  23:53:51  00:05:33+1d   37°   702 s  379 s    323 s     249 s  1
+        2027-01-08  10:19:23  10:27:21       6°   478 s   51 s    427 s      29 s  none
+        2027-01-08  11:51:55  12:03:35      35°   700 s  534 s    166 s     301 s  2
+        2027-01-08  22:16:18  22:23:50       5°   452 s   77 s    375 s      77 s  none
+
+        2 cards from 4 passes. A card needs 120 s clear without a break. Times are UTC+03:00.
+
+        """,
+    }
+  })
+}
 
 test "a table of 28 rows is all on its card" with scenarios {
   with_tool(() => {
@@ -155,7 +174,6 @@ test "a table of 28 rows is all on its card" with scenarios {
   })
 }
 
-const polar_orbit = "--altitude 550 --inclination 97.6 --node 93 --phase 20 --span 3h"
 const tank = "262,4,\n262,36,Water tank\n274,36,Water tank\n274,5,\n"
 
 fn card_with_tank(skyline: Str) -> Text {
@@ -193,6 +211,25 @@ test "two columns that spell elevation are refused" with scenarios {
   with_tool(() => {
     expect refusal_of("bearing,elevation,Elevation\n262,4,9\n262,36,9\n274,36,9\n274,5,9\n")
       == "passcards: roof.csv: two columns have the same name, on line 1\n"
+  })
+}
+
+test "a row with no name needn't have its last comma" with scenarios {
+  with_tool(
+    () => expect_the_tank_to_be_read(
+      "bearing,elevation,name\n262,4\n262,36,Water tank\n274,36,Water tank\n274,5\n"
+    )
+  )
+}
+
+test "any other short row is refused, with its line" with scenarios {
+  (skyline, line) = each(
+    ("bearing,elevation,name\n262,4\n262,36,Water tank\n274\n274,5\n", 4),
+    ("bearing,name,elevation\n262,,4\n262,36\n274,Water tank,36\n274,,5\n", 3),
+  )
+  with_tool(() => {
+    expect refusal_of(skyline)
+      == "passcards: roof.csv: a row has a different number of cells than the header, on line {line}\n"
   })
 }
 
