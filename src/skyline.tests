@@ -151,6 +151,43 @@ test "a column that's there twice is refused, however each is spelled" (
   expect complaint(file_of(rows)) == "two columns have the same name, on line 1"
 }
 
+// The rows on lines 2 and 4 have no name.
+test "a row may leave off a name that's last, and is refused at any other length" (
+  typings: [Typing; 6],
+  is_name_last: Bool,
+) {
+  var rows = typed_survey(typings)
+  name_at = rows[2].find("McMillan HALL") else panic("it's in the survey")
+  if is_name_last {
+    for edit cells in rows { cells.swap(name_at, 5) }
+  }
+
+  (line, length) = (each(2, 4), each(2..=8))
+  rows[line - 1].grow_to(8, each("", "40"))
+  rows[line - 1].truncate(length)
+  if length == 6 or (length == 5 and (is_name_last or name_at == 5)) {
+    expect_the_survey(file_of(rows))
+  } else {
+    expect complaint(file_of(rows))
+      == "a row has a different number of cells than the header, on line {line}"
+  }
+}
+
+test "rows with no last comma keep their lines, among blank lines and names of several lines" {
+  start = "\u{feff}\nbearing,elevation,Name\n\n10,5\n20,5,\"Hall,\neast\"\n\n30,\"6\"\n"
+  ending = each("\n", "\r\n")
+  typed = start.replace("\n", ending)
+  expect parse("{typed}40,7{each("", ending)}").corners.map(corner => corner.elevation)
+    == [5.0, 5.0, 6.0, 7.0, 5.0]
+  expect complaint("{typed}{each("40", "40,91", "40,", "25,5", "40,5,,", "40,5,\"Hall")}")
+    .contains("line 9")
+}
+
+test "a last column that isn't the name can't be left off" {
+  header = each("bearing,elevation,note", "name,bearing,elevation", "bearing,elevation,")
+  expect parse("{header}\n10,5") fails csv.ParseError { line: 2, kind: :wrong_cell_count }
+}
+
 test "a bad survey is refused" {
   expect complaint(each("", "bearing,elevation\n")) == "there are no readings"
   expect measured("0,5\n160,5\n17,5\n180,5") fails Problem.not_clockwise(4)

@@ -72,11 +72,18 @@ def hovering_survey(rng):
     return survey
 
 
+def as_typed(rng, readings):
+    """People capitalise a header as they like, and may leave off a nameless row's last comma."""
+    header = [rng.choice([name, name.title(), name.upper()])
+              for name in ["bearing", "elevation", "name"]]
+    return [header, *(row if row[2] or rng.random() < 0.5 else row[:2] for row in readings)]
+
+
 def check(job):
     folder, survey, first_reading = job
     readings = survey.readings[first_reading:] + survey.readings[:first_reading]
     with open(f"{folder}.csv", "w", encoding="utf-8", newline="") as file:
-        csv.writer(file).writerows([("bearing", "elevation", "name"), *readings])
+        csv.writer(file).writerows(as_typed(random.Random(folder), readings))
 
     run = subprocess.run(
         [os.environ["PROGRAM"], *(f"--{name}={value}" for name, value in survey.given.items()),
