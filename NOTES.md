@@ -4,6 +4,11 @@
 - **May two of a skyline's other columns have just the same heading?** `note,note` is refused, as it
   always was, while `Note,note` is accepted. So here capitals decide whether a file is read, though
   never what it gives. The alternative is to ignore both columns.
+- **Should a short row be refused if the file has other columns?** A row that's one cell short is
+  taken to lack its name, since nothing says which cell was left off. Under
+  `bearing,elevation,distance,name`, the row `262,40,Tank` is read as an elevation of 40, even if
+  the elevation was forgotten and 40 is the distance. Asking for every comma in such files would
+  rule that out.
 
 ## Rules that must always hold
 1. A pass gets a card if, and only if, it stays above the skyline for the required time.
@@ -13,7 +18,8 @@
 5. When a card says that the satellite is clear, it isn't behind a building.
 6. If I aim where the card says, when it says, I'm aiming at the satellite.
 7. Nothing on a card is cut off, on screen or on its one printed sheet.
-8. The same readings give the same list and the same cards, however the header is capitalised.
+8. The same readings give the same list and the same cards, however the header is capitalised, and
+   with or without a nameless row's last comma.
 9. No number in a skyline is ever read as another column's.
 
 ## Other rules

@@ -43,16 +43,18 @@ long table shrinks to fit too, however long the table is, so a very long one has
 Turn clockwise once, starting anywhere, and write the compass bearing and the protractor's
 elevation of each corner in a CSV file. The skyline runs straight from each reading to the next,
 and from the last back to the first. For a wall, write two readings at the same bearing. A name
-is optional, though its comma isn't, and is for what stands between that reading and the next.
+is optional, and is for what stands between that reading and the next.
 
     bearing,elevation,name
-    22,5,
+    22,5
     22,27,Library
     51,29,Library
-    51,6,
+    51,6
 
 The three columns can be in any order, and their headings in any mix of capitals and small letters.
-A file that has one of them twice is refused. Other columns are ignored.
+A file that has one of them twice is refused. Other columns are ignored. Where name is the last
+column, a row with no name can leave off its last comma. Any other row with too few or too many
+cells is refused, and you're told its line.
 
 The example in examples/ is made up, so measure your own.
 
@@ -105,6 +107,8 @@ to aim by.
   check that names fit, by Helvetica's widths, and that all of a table lies on the card, above the
   small print. They also try masts with no width, a failing disk, an interrupted run, and two runs
   at once.
+- They read skylines with columns in any order and any capitals, and rows that are too short or too
+  long, and check that each number reaches its own column.
 - test/cross_check.py compares the list and each card's heading, table, skyline, tracks and
   timeline with a separate model, on 127 random surveys. They go from 100 km to 1.5 million km
   high, at any tilt, from pole to pole, with skylines that start anywhere. It needs Python 3.10 or

@@ -43,7 +43,8 @@ Problem is Shown {
 // because a bearing that's out of order is most likely a slip.
 pub fn parse(text: Str) -> Skyline {
   options = csv.RecordOptions { allow_missing: ["name"], trim_cells: true }
-  var reader = csv.named_reader(text, ',')
+  whole_rows = with_last_commas(text)
+  var reader = csv.named_reader(whole_rows, ',')
   reader.rename_columns(column_name)
   if not reader.next() { fail Problem.no_readings }
 
@@ -65,6 +66,23 @@ pub fn parse(text: Str) -> Skyline {
 
   corners.push(first.corner_at(360.0))
   Skyline { first_bearing: first.bearing, corners }
+}
+
+// Where name is the last column, gives a blank one to each row that's just one cell short. Every
+// row stays on its line, so that a refusal points into the user's own file.
+fn with_last_commas(text: Str) -> Text {
+  var reader = csv.reader(text, ','), changes = List<csv.Change>()
+  if not reader.next() { return text }
+
+  last = reader.row.size - 1
+  if column_name(reader.row[last]) != "name" { return text }
+
+  // An empty value wouldn't add a cell, and a space is trimmed away when it's read.
+  while reader.next() {
+    if reader.row.size == last { changes.push(:set(reader.row_number, last, " ")) }
+  }
+
+  csv.with_changes(text, csv.Writer.for_programs(','), changes)
 }
 
 // Other headings are left as they are, so that columns called Note and note don't clash.
