@@ -122,4 +122,6 @@ to aim by.
 **Checked as it runs** are the ranges of the options and of the readings.
 
 The orbit is an ideal circle, with no drag, drift or refraction, so it's for rehearsal. The map's
-coasts were sketched by hand.
+coasts were sketched by hand. A card can't know the browser's fonts, so it takes any character
+beyond ASCII to be about square. A long run of much wider ones in a name, such as Ǆ or ‱, can
+overrun the card's edge.
