@@ -1,14 +1,12 @@
 # Notes
 
 ## Open questions about the spec
-- **May two of a skyline's other columns have just the same heading?** `note,note` is refused, as it
-  always was, while `Note,note` is accepted. So here capitals decide whether a file is read, though
-  never what it gives. The alternative is to ignore both columns.
-- **Should a short row be refused if the file has other columns?** A row that's one cell short is
-  taken to lack its name, since nothing says which cell was left off. Under
-  `bearing,elevation,distance,name`, the row `262,40,Tank` is read as an elevation of 40, even if
-  the elevation was forgotten and 40 is the distance. Asking for every comma in such files would
-  rule that out.
+- **Which period has to be under 225 minutes?** A set's mean motion gives one, and SGP4 recovers
+  another from it, which can differ by several seconds. The set is refused if either is 225 minutes
+  or more. So 6.4 turns a day is always refused, and so is any set that standard SGP4 would treat as
+  deep space.
+- **Should a card's small print tell apart two sets with one epoch?** It gives the epoch to the
+  second, as the ticket asks, so cards from a set and from its correction name the same one.
 
 ## Rules that must always hold
 1. A pass gets a card if, and only if, it stays above the skyline for the required time.
@@ -21,6 +19,11 @@
 8. The same readings give the same list and the same cards, however the header is capitalised, and
    with or without a nameless row's last comma.
 9. No number in a skyline is ever read as another column's.
+10. From one element set, a pass has the same times and directions, whatever `--start` and `--span`
+    found it.
+11. A card comes from just the satellite and the set that it names, and never from a damaged file.
+12. With `--tle`, the satellite of rule 6 is where standard SGP4 puts it.
+13. A refusal exits with 2, prints no list, and leaves the cards' folder untouched.
 
 ## Other rules
 - The required time is one unbroken stretch. Two clear minutes on each side of a tower don't make
@@ -42,10 +45,29 @@
   key says how far. In a pass of over a day, a mark's time says which day it's on, as in `06:00+2d`.
 - Skyline readings aren't sorted. If they go anticlockwise, or more than once around, the file is
   refused. Elevations are from 0 to 90, so a skyline can't dip below the level horizon.
-- An orbit is from 100 km to 1.5 million km high, and a search lies within the years 1 to 9998.
+- A circle is from 100 km to 1.5 million km high, and a search lies within the years 1 to 9998.
 - The start's offset from UTC holds for the whole search, with no daylight saving.
 - If the satellite is blocked at its highest, that row of the table says so in words.
 - Small print that's too long for the card's width goes on a second line, and the card grows by it.
 - A label that has no room on the disc or the map is left out. The table has every mark.
 - `--replace` deletes the old cards before it saves the new ones. If a run is interrupted, the
   folder has only some of one run's cards.
+- In a file of sets, a number is unreadable unless its point and its sign are in their standard
+  columns, with blanks between the fields. That goes for the numbers that SGP4 doesn't use too,
+  though the mean motion's second derivative, the ephemeris type and the two counts may be blank.
+- These numbers are impossible: an inclination over 180, another angle over 360, a mean motion of 0,
+  and a day that the epoch's year doesn't have, such as day 0. An orbit that's inside the Earth
+  isn't damage, so it only matters if it's chosen, and then the satellite has "come down".
+- A line that begins with `1 ` or `2 ` is a name only if it's at most 24 characters long and no
+  catalogue number comes next. After `0 `, anything is a name.
+- A file of sets is UTF-8, and a byte-order mark is ignored. A control character in a name is shown
+  as �.
+- A catalogue number is shown with five characters, and its letter matches in either case.
+- A name finds a catalogue number, and then all of that number's sets count, whatever they're
+  called. The list and the cards give the chosen set's own name, or none if it has none.
+- The 7 days and the 30 days are measured from the exact epoch. Exactly 7 or 30 days isn't over.
+- Whether a satellite has come down is checked at each whole second. For a pass, that includes the
+  seconds on each side of it that a card draws.
+- A set's map is scaled to its own pass, and has no ring. Its caption says how far away the ground
+  below the rise is, and the ground below the set, to the nearest 50 km.
+- A set's card is taller than a circle's, by the heading's extra lines. A long name takes several.
