@@ -52,9 +52,9 @@ is optional, and is for what stands between that reading and the next.
     51,6
 
 The three columns can be in any order, and their headings in any mix of capitals and small letters.
-A file that has one of them twice is refused. Other columns are ignored. Where name is the last
-column, a row with no name can leave off its last comma. Any other row with too few or too many
-cells is refused, and you're told its line.
+A file that has one of them twice is refused. Other columns are ignored, even if they share a
+heading. Where name is the last column, a row with no name can leave off its last comma. Any other
+row with too few or too many cells is refused, and you're told its line.
 
 The example in examples/ is made up, so measure your own.
 

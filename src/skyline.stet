@@ -43,7 +43,7 @@ Problem is Shown {
 // because a bearing that's out of order is most likely a slip.
 pub fn parse(text: Str) -> Skyline {
   options = csv.RecordOptions { allow_missing: ["name"], trim_cells: true }
-  whole_rows = with_last_commas(text)
+  whole_rows = with_last_commas(without_repeated_headings(text))
   var reader = csv.named_reader(whole_rows, ',')
   reader.rename_columns(column_name)
   if not reader.next() { fail Problem.no_readings }
@@ -68,6 +68,23 @@ pub fn parse(text: Str) -> Skyline {
   Skyline { first_bearing: first.bearing, corners }
 }
 
+// The reader refuses a heading that's repeated, so an ignored one is told apart by a number. It
+// keeps its words and its line breaks, so that a refusal can still quote it and count lines.
+fn without_repeated_headings(text: Str) -> Text {
+  var reader = csv.reader(text, ','), seen = Set<Text>(), changes = List<csv.Change>()
+  if not reader.next() { return text }
+
+  for at, heading in reader.row {
+    if heading.is_empty() or not is_ignored(heading) { continue }
+    var distinct_heading = copy heading
+    while not seen.add(distinct_heading) { distinct_heading.add(" ({at + 1})") }
+    if distinct_heading != heading { changes.push(:set(reader.row_number, at, distinct_heading)) }
+  }
+
+  if changes.is_empty() { return text }
+  csv.with_changes(text, csv.Writer.for_programs(','), changes)
+}
+
 // Where name is the last column, gives a blank one to each row that's just one cell short. Every
 // row stays on its line, so that a refusal points into the user's own file.
 fn with_last_commas(text: Str) -> Text {
@@ -85,10 +102,13 @@ fn with_last_commas(text: Str) -> Text {
   csv.with_changes(text, csv.Writer.for_programs(','), changes)
 }
 
+fn is_ignored(heading: Str) -> Bool {
+  not csv.column_names<Reading>().has(heading.trim().lower_ascii())
+}
+
 // Other headings are left as they are, so that columns called Note and note don't clash.
 fn column_name(heading: Str) -> Text {
-  name = heading.trim().lower_ascii()
-  if csv.column_names<Reading>().has(name) { name } else { heading }
+  if is_ignored(heading) { heading } else { heading.trim().lower_ascii() }
 }
 
 // `laps` is how many times north was passed on the way. Both branches are the same sum, written so

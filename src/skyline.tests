@@ -138,6 +138,21 @@ test "columns are found in any order and any capitals, and others are ignored" (
   expect_the_survey(file_of(typed_survey(typings)))
 }
 
+test "other columns are ignored even if they share a heading" (typings: [Typing; 6]) {
+  var rows = typed_survey(typings)
+  heading = each("note", "", " ", "\"two\nlines\"")
+  for edit cell in rows[0] {
+    if survey[3..].any(column => column.0 == cell) { cell = heading }
+  }
+
+  expect_the_survey(file_of(rows))
+}
+
+test "with repeated headings, a refusal still has its line, and quotes a misspelled one" {
+  expect complaint("bearing,elevation,\"a\nb\",\"a\nb\"\n0,91,,").ends_with("on line 4")
+  expect complaint("bearng,elevation,note,note,note (4)\n0,5,,,").contains("'bearng'")
+}
+
 test "a column that's there twice is refused, however each is spelled" (
   typings: [Typing; 6],
   again: Typing,
