@@ -53,8 +53,8 @@ is optional, and is for what stands between that reading and the next.
 
 The three columns can be in any order, and their headings in any mix of capitals and small letters.
 A file that has one of them twice is refused. Other columns are ignored, even if they share a
-heading. Where name is the last column, a row with no name can leave off its last comma. Any other
-row with too few or too many cells is refused, and you're told its line.
+heading. Where name is the last column and there are no others, a row with no name can leave off
+its last comma. Any other row with too few or too many cells is refused, and you're told its line.
 
 The example in examples/ is made up, so measure your own.
 

@@ -85,14 +85,15 @@ fn without_repeated_headings(text: Str) -> Text {
   csv.with_changes(text, csv.Writer.for_programs(','), changes)
 }
 
-// Where name is the last column, gives a blank one to each row that's just one cell short. Every
-// row stays on its line, so that a refusal points into the user's own file.
+// Where name is the last column, gives a blank one to each row that's just one cell short. With
+// other columns it doesn't, since one of their numbers could then stand in for a forgotten one.
+// Every row stays on its line, so that a refusal points into the user's own file.
 fn with_last_commas(text: Str) -> Text {
   var reader = csv.reader(text, ','), changes = List<csv.Change>()
   if not reader.next() { return text }
 
   last = reader.row.size - 1
-  if column_name(reader.row[last]) != "name" { return text }
+  if column_name(reader.row[last]) != "name" or reader.row.any(is_ignored) { return text }
 
   // An empty value wouldn't add a cell, and a space is trimmed away when it's read.
   while reader.next() {

@@ -167,7 +167,7 @@ test "a column that's there twice is refused, however each is spelled" (
 }
 
 // The rows on lines 2 and 4 have no name.
-test "a row may leave off a name that's last, and is refused at any other length" (
+test "with other columns, a row needs every comma, even if name is last" (
   typings: [Typing; 6],
   is_name_last: Bool,
 ) {
@@ -180,11 +180,42 @@ test "a row may leave off a name that's last, and is refused at any other length
   (line, length) = (each(2, 4), each(2..=8))
   rows[line - 1].grow_to(8, each("", "40"))
   rows[line - 1].truncate(length)
-  if length == 6 or (length == 5 and (is_name_last or name_at == 5)) {
+  if length == 6 {
     expect_the_survey(file_of(rows))
   } else {
     expect complaint(file_of(rows))
       == "a row has a different number of cells than the header, on line {line}"
+  }
+}
+
+test "with no others, a row may leave off a name that's last, and is refused at any other length" (
+  typings: [Typing; 6],
+) {
+  var rows = typed_survey(typings)
+  for at in reverse 0..6 {
+    if survey[3..].any(column => column.0 == rows[0][at]) {
+      for edit cells in rows { _ = cells.remove(at) }
+    }
+  }
+
+  (line, length) = (each(2, 4), each(1..=5))
+  rows[line - 1].grow_to(5, each("", "40"))
+  rows[line - 1].truncate(length)
+
+  // A row of one blank cell is a blank line.
+  if rows[line - 1] == [""] { return }
+  if length == 3 or (length == 2 and rows[2][2] == "McMillan HALL") {
+    expect_the_survey(file_of(rows))
+  } else {
+    expect complaint(file_of(rows))
+      == "a row has a different number of cells than the header, on line {line}"
+  }
+}
+
+test "a distance is never read as a forgotten elevation" {
+  expect parse("bearing,elevation,{each("distance", "")},name\n262,40,Tank") fails csv.ParseError {
+    line: 2,
+    kind: :wrong_cell_count,
   }
 }
 
