@@ -19,6 +19,13 @@ pub const vanguard = """
 
   """
 
+// It's under 100 km in less than two weeks.
+pub const jiwe = """
+  1 99004U 26001A   27006.50000000  .00002000  00000+0  90000-3 0  9994
+  2 99004  51.6000  10.0000 0008000  80.0000 280.0000 16.20000000 12342
+
+  """
+
 pub fn only_set(file: Str) -> ElementSet {
   [set] = tle.parse(file) else panic("there's one set")
   set
