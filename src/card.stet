@@ -154,13 +154,19 @@ fn draw_small_print(lines: [Text], first_y: F64) -> Html {
 // A loose card still says what it was made from.
 fn small_print(search: Search) -> Text {
   sky = search.sky
-  orbit = sky.orbit
-  epoch = ZonedTime { second: orbit.epoch, zone: search.zone }
+  source = match sky.orbit {
+    :circle(orbit) => {
+      epoch = ZonedTime { second: orbit.epoch, zone: search.zone }
+      "Orbit {orbit.altitude_km} km, inclination {orbit.inclination}°, node {orbit.node}°, phase {orbit.phase}° at {epoch}"
+    }
+    :elements(satellite) => "Elements of {satellite.epoch_in(search.zone)}"
+  }
+
   north = if sky.declination == 0.0 {
     "from true north"
   } else {
     "by compass, declination {sky.declination}°"
   }
 
-  "Orbit {orbit.altitude_km} km, inclination {orbit.inclination}°, node {orbit.node}°, phase {orbit.phase}° at {epoch}. Seen from {sky.station.place.latitude}°, {sky.station.place.longitude}°. Bearings are {north}."
+  "{source}. Seen from {sky.station.place.latitude}°, {sky.station.place.longitude}°. Bearings are {north}."
 }

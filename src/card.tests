@@ -1,6 +1,7 @@
 import ./earth
-import ./orbit { Orbit }
-import ./samples { equatorial_sky, name_from, pass_at_zero }
+import ./orbit { Circle, Orbit }
+import ./sample_sets { kipepeo }
+import ./samples { equatorial, equatorial_sky, name_from, pass_at_zero, sky_of_set }
 import ./shapes
 import ./sky { Sky }
 
@@ -32,7 +33,7 @@ test "a card can be drawn at a pole, and for the lowest and highest orbits" {
   flat = equatorial_sky("0,10,")
   svg = card_at_zero(Sky {
     ..flat,
-    orbit: Orbit { ..flat.orbit, altitude_km, inclination: 90.0, phase: latitude },
+    orbit: :circle(Circle { ..equatorial, altitude_km, inclination: 90.0, phase: latitude }),
     station: earth.Station(earth.Place { latitude, longitude: 0.0 }, 0.0),
   })
 
@@ -59,7 +60,7 @@ test "any table lies on the card, above the small print" (height: Few, posts: Fe
   flat = equatorial_sky("0,0,\n{readings.join("")}")
   shapes.expect_table_to_fit(card_at_zero(Sky {
     ..flat,
-    orbit: Orbit { ..flat.orbit, altitude_km: 500.0 + 50.0 * F64(height) },
+    orbit: :circle(Circle { ..equatorial, altitude_km: 500.0 + 50.0 * F64(height) }),
     station: earth.Station(earth.Place { latitude: 10.0, longitude: 0.0 }, 0.0),
   }))
 }
@@ -77,7 +78,11 @@ test "a name in capitals stays inside the table" {
 
 test "the longest range keeps off the elevation" {
   flat = equatorial_sky("0,0,")
-  svg = card_at_zero(Sky { ..flat, orbit: Orbit { ..flat.orbit, altitude_km: 1_500_000.0 } })
+  svg = card_at_zero(Sky {
+    ..flat,
+    orbit: :circle(Circle { ..equatorial, altitude_km: 1_500_000.0 }),
+  })
+
   [_, _, elevation, range, ..] = shapes.find(svg, "text", "plain") else panic("there's a mark")
   expect range.number("x") - range.width(13.0) > elevation.number("x") + 3.0
 }
@@ -153,7 +158,8 @@ test "clear is greenish and blocked is reddish, all over the card" {
 test "the small print says which north the bearings go by" {
   (declination, north) = each((0.0, "from true north"), (-7.5, "by compass, declination -7.5°"))
   flat = equatorial_sky("0,0,")
-  orbit = Orbit { altitude_km: 600.0, inclination: 2.0, node: 100.0, phase: 1.0, epoch: 0 }
+  orbit =
+    Orbit.circle(Circle { altitude_km: 600.0, inclination: 2.0, node: 100.0, phase: 1.0, epoch: 0 })
   station = earth.Station(earth.Place { latitude: -1.5, longitude: 3.0 }, 0.0)
   svg = card_at_zero(Sky { ..flat, orbit, station, declination })
   expect shapes.find(svg, "text", "small").last()?.words
@@ -165,13 +171,13 @@ test "the small print stays on the card when its numbers were pasted from a calc
   third = 1.0 / 3.0
   svg = card_at_zero(Sky {
     ..flat,
-    orbit: Orbit {
+    orbit: :circle(Circle {
       altitude_km: 600.0 + third,
       inclination: third,
       node: 100.0 + third,
       phase: third,
       epoch: 0,
-    },
+    }),
     station: earth.Station(earth.Place { latitude: -third, longitude: third }, 0.0),
     declination: -third,
   })
@@ -185,4 +191,26 @@ test "the small print stays on the card when its numbers were pasted from a calc
   }
 
   shapes.expect_table_to_fit(svg)
+}
+
+// KIPEPEO-1's epoch is 2027-01-06T12:49:08.627Z.
+const kipepeo_epoch = 1_799_239_748
+
+// Returns the card of the first pass that's under way in the day after `from`.
+fn card_of_set(set: Str, from: Int) -> Text {
+  search = Search {
+    sky: sky_of_set(set),
+    zone: Zone { offset: 180 },
+    from,
+    to: from + 86_400,
+    required: 1,
+  }
+
+  draw(search, search.find_passes()[0], 1, 1)
+}
+
+test "a set's small print has its epoch in place of a circle's numbers" {
+  expect shapes.small_print(card_of_set(kipepeo, kipepeo_epoch)).map(line => line.words) == [
+    "Elements of 2027-01-06T15:49:08+03:00. Seen from -1.2795°, 36.8165°. Bearings are from true north.",
+  ]
 }

@@ -1,5 +1,5 @@
-import ./orbit { Orbit }
-import ./samples { equatorial_sky, pass_at_zero }
+import ./orbit { Circle }
+import ./samples { equatorial, equatorial_sky, pass_at_zero }
 import ./shapes
 
 fn drawn(readings: Str) -> Text {
@@ -31,7 +31,10 @@ test "the minutes and the buildings are labelled" {
 fn slanting_sky() -> Sky {
   flat =
     equatorial_sky("0,3,\n20,3,\n20,40,Library\n70,40,\n70,3,\n200,3,Hill\n230,12,Hill\n250,3,")
-  Sky { ..flat, orbit: Orbit { ..flat.orbit, inclination: 50.0, node: flat.orbit.node + 1.0 } }
+  Sky {
+    ..flat,
+    orbit: :circle(Circle { ..equatorial, inclination: 50.0, node: equatorial.node + 1.0 }),
+  }
 }
 
 // Kathmandu's offset shows in both the hours and the minutes.

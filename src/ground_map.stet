@@ -14,7 +14,7 @@ import ./track { Track }
 const radius = 136.0
 const middle = vec2(0.0, 0.0)
 
-// The satellite rises and sets this far from the middle.
+// The track reaches this far from the middle. On a circle, that's where it rises and sets.
 const horizon_radius = 120.0
 
 // The map never reaches this many degrees from the station, however high the orbit.
@@ -24,9 +24,8 @@ type Projection { station: Station, pixels_per_degree: F64 }
 
 // The map is centred on the origin, and has its caption on the right.
 pub fn draw(sky: Sky, pass: Pass, zone: Zone) -> Html {
-  view = Projection { station: sky.station, pixels_per_degree: horizon_radius / sky.orbit.reach() }
-  course =
-    Track(pass, zone, second => view.point_at(earth.place_below(sky.orbit.position_at(second))))
+  view = Projection { station: sky.station, pixels_per_degree: horizon_radius / reach(sky, pass) }
+  course = Track(pass, zone, second => view.point_at(place_below(sky, second)))
   ground = Html.join([
     circle("sea", middle, radius),
     path("land", view.shores()),
@@ -36,12 +35,26 @@ pub fn draw(sky: Sky, pass: Pass, zone: Zone) -> Html {
   Html.join([
     "<clipPath id='map-edge'>{edge}</clipPath><g clip-path='url(#map-edge)'>{ground}</g>\n",
     circle("rim", middle, radius),
-    circle("horizon", middle, horizon_radius),
+    if sky.orbit is :circle(_) { circle("horizon", middle, horizon_radius) } else { "" },
     course.draw(2.6),
     draw_names(view, course),
     draw_station(middle),
-    drawing.group("caption", vec2(radius + 24.0, -44.0), draw_caption(sky)),
+    drawing.group("caption", vec2(radius + 24.0, -44.0), draw_caption(sky, pass)),
   ])
+}
+
+fn place_below(sky: Sky, second: Int) -> Place { earth.place_below(sky.orbit.position_at(second)) }
+
+fn degrees_away(sky: Sky, second: Int) -> F64 { sky.station.route_to(place_below(sky, second)).1 }
+
+// Returns how many degrees from the station the track goes. An oval orbit's can be furthest in the
+// middle of the pass.
+fn reach(sky: Sky, pass: Pass) -> F64 {
+  if sky.orbit is :circle(orbit) { return orbit.reach() }
+
+  var furthest = 0.0
+  for second in pass.rise..=pass.set { furthest = max(furthest, degrees_away(sky, second)) }
+  furthest
 }
 
 fn Projection.point_at(self, place: Place) -> Point {
@@ -161,14 +174,32 @@ fn draw_station(at: Point) -> Html {
   drawing.arrowhead("station", at + vec2(0.0, 4.0), vec2(0.0, -1.0), 11.0)
 }
 
-fn draw_caption(sky: Sky) -> Html {
-  reach_km = (sky.orbit.reach().to_radians() * earth.radius_km / 50.0).round() * 50.0
+fn rough_km(degrees: F64) -> F64 {
+  (degrees.to_radians() * earth.radius_km / 50.0).round() * 50.0
+}
+
+fn draw_caption(sky: Sky, pass: Pass) -> Html {
+  // A real satellite's height changes, so no one ring shows where it rises and sets.
+  ends = match sky.orbit {
+    :circle(orbit) => Html.join([
+      path("horizon", [[vec2(0.0, 40.0), vec2(21.0, 40.0)]]),
+      text("small", vec2(28.0, 44.0), "rise and set, {rough_km(orbit.reach())} km out"),
+    ])
+    :elements(_) => Html.join([
+      text(
+        "small",
+        vec2(0.0, 40.0),
+        "Rises about {rough_km(degrees_away(sky, pass.rise))} km out.",
+      ),
+      text("small", vec2(0.0, 54.0), "Sets about {rough_km(degrees_away(sky, pass.set))} km out."),
+    ])
+  }
+
   Html.join([
     text("subtitle strong", vec2(0.0, 0.0), "The ground below"),
     draw_station(vec2(10.0, 20.0)),
     text("small", vec2(28.0, 24.0), "you"),
-    path("horizon", [[vec2(0.0, 40.0), vec2(21.0, 40.0)]]),
-    text("small", vec2(28.0, 44.0), "rise and set, {reach_km} km out"),
+    ends,
     text("small quiet", vec2(0.0, 68.0), "True north is up. The lines are"),
     text("small quiet", vec2(0.0, 82.0), "10° apart, and coasts are rough."),
   ])

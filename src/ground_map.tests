@@ -1,4 +1,6 @@
-import ./samples { equatorial_sky, pass_at_zero }
+import ./passes
+import ./sample_sets { edited, vanguard }
+import ./samples { equatorial_sky, pass_at_zero, sky_of_set }
 import ./shapes
 
 // The scale is that of a very high orbit, whose map shows the most.
@@ -71,4 +73,35 @@ test "the station is in the middle, and a town is placed to the ring's scale" {
   lagos = shapes.find(svg, "text", "town").find_where(name => name.words == "Lagos")
     else panic("it's named")
   expect (dots[lagos].centre() - vec2(3.4, -6.5).scale(120.0 / 21.98)).length() < 0.5
+}
+
+// This is 2000-06-27T21:00:00Z, which is just after Vanguard's epoch.
+const june_2000 = 962_139_600
+
+test "an oval orbit's map holds its whole track, and has no ring for its rise and set" {
+  very_oval = edited(edited(vanguard, "1859667", "4400000"), "10.8241", " 6.5241")
+  sky = sky_of_set(each(vanguard, very_oval))
+  found = passes.find(june_2000, june_2000 + 86_400, 86_400, second => sky.sight_at(second))
+  expect found.size >= 4
+  for pass in found {
+    svg = draw(sky, pass, Zone { offset: 0 }).xml()
+    [points] = shapes.find(svg, "path", "clear-track")[0].runs() else panic("it's one line")
+    expect points.map(point => point.length()).max()?.is_near(120.0, 0.1) == true
+    expect not svg.contains("horizon") and not svg.contains("rise and set")
+  }
+}
+
+// Seen from a sphere, a satellite at a distance r from its centre is on the horizon when it's
+// acos(6378 / r) radians away.
+test "an oval orbit's caption says how far out it rises, and how far out it sets" {
+  sky = sky_of_set(vanguard)
+  last = june_2000 + 12 * 3600
+  pass = passes.find(last - 1, last, 86_400, second => sky.sight_at(second))[0]
+  [_, rises, sets, ..] = shapes.find(draw(sky, pass, Zone { offset: 0 }).xml(), "text", "small")
+    else panic("there's a caption")
+  expect rises.words != sets.words.replace("Sets", "Rises")
+  for (line, verb, second) in [(rises, "Rises", pass.rise), (sets, "Sets", pass.set)] {
+    km = 6378.0 * (6378.0 / sky.orbit.position_at(second).length()).acos()
+    expect line.words == "{verb} about {(km / 50.0).round() * 50.0} km out."
+  }
 }

@@ -41,8 +41,8 @@ fn run(given: Options) {
 
   // It's of the orbit, the place and the compass that were given.
   claim before Search.find_passes(search) {
-    orbit = search.sky.orbit
-    identical(orbit.altitude_km, given.altitude)
+    search.sky.orbit is :circle(orbit)
+      and identical(orbit.altitude_km, given.altitude)
       and identical(orbit.inclination, given.inclination)
       and identical(orbit.node, given.node)
       and identical(orbit.phase, given.phase)

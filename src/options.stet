@@ -2,7 +2,7 @@
 import cli
 import ./earth
 import ./local_time { ZonedTime }
-import ./orbit { Orbit }
+import ./orbit { Circle }
 import ./schedule { Search }
 import ./sky { Sky }
 import ./skyline { Skyline }
@@ -61,13 +61,13 @@ pub fn Options.search(self, take outline: Skyline) -> Search {
   from = @start.second
   place = earth.Place { latitude: @latitude, longitude: @longitude }
   sky = Sky {
-    orbit: Orbit {
+    orbit: :circle(Circle {
       altitude_km: @altitude,
       inclination: @inclination,
       node: @node,
       phase: @phase,
       epoch: from,
-    },
+    }),
     station: earth.Station(place, @height / 1000.0),
     skyline: outline,
     declination: @declination,

@@ -1,13 +1,24 @@
-// A satellite on a fixed circle around the Earth.
+// How the satellite moves: on a fixed circle around the Earth, or by its published elements.
 import math { tau }
 import vectors { Vec3, vec2 }
 import ./earth
+import ./satellite { Satellite }
 
 // The Earth's mass times the constant of gravitation, in km³/s².
 const gravity = 398_600.4418
 
+pub type Orbit = circle(Circle) | elements(Satellite)
+
+// Returns where the satellite is, in the axes that turn with the Earth.
+pub fn Orbit.position_at(self, second: Int) -> Vec3<F64> {
+  match self {
+    :circle(circle) => circle.position_at(second)
+    :elements(satellite) => satellite.position_at(second)
+  }
+}
+
 // Angles are in degrees.
-pub data Orbit {
+pub data Circle {
   altitude_km: F64,  // above the equator
   inclination: F64,
   node: F64,   // the right ascension at which it crosses the equator northward
@@ -15,16 +26,15 @@ pub data Orbit {
   epoch: Int,  // in seconds since 1970
 }
 
-pub fn Orbit.radius_km(self) -> F64 { earth.radius_km + @altitude_km }
+pub fn Circle.radius_km(self) -> F64 { earth.radius_km + @altitude_km }
 
-pub fn Orbit.period_seconds(self) -> F64 { tau * (@radius_km().powi(3) / gravity).sqrt() }
+pub fn Circle.period_seconds(self) -> F64 { tau * (@radius_km().powi(3) / gravity).sqrt() }
 
 // Returns about how many degrees of the Earth's curve away the satellite is when it's on the
 // horizon.
-pub fn Orbit.reach(self) -> F64 { (earth.radius_km / @radius_km()).acos().to_degrees() }
+pub fn Circle.reach(self) -> F64 { (earth.radius_km / @radius_km()).acos().to_degrees() }
 
-// Returns where the satellite is, in the axes that turn with the Earth.
-pub fn Orbit.position_at(self, second: Int) -> Vec3<F64> {
+fn Circle.position_at(self, second: Int) -> Vec3<F64> {
   along = @phase.to_radians() + tau * F64(second - @epoch) / @period_seconds()
   tilt = @inclination.to_radians()
   node_longitude = (@node - earth.turn_at(second)).to_radians()

@@ -1,9 +1,9 @@
 // Returns an orbit that starts northward over latitude 0 and longitude 0.
-fn from_greenwich(altitude_km: F64, inclination: F64) -> Orbit {
-  Orbit { altitude_km, inclination, node: earth.turn_at(0), phase: 0.0, epoch: 0 }
+fn from_greenwich(altitude_km: F64, inclination: F64) -> Circle {
+  Circle { altitude_km, inclination, node: earth.turn_at(0), phase: 0.0, epoch: 0 }
 }
 
-fn below(orbit: Orbit, second: Int) -> earth.Place { earth.place_below(orbit.position_at(second)) }
+fn below(orbit: Circle, second: Int) -> earth.Place { earth.place_below(orbit.position_at(second)) }
 
 test "the space station goes round in 93 minutes" {
   expect (from_greenwich(420.0, 51.6).period_seconds() / 60.0).is_near(92.97, 0.01)
@@ -24,9 +24,9 @@ test "the Earth turns east under a polar orbit" {
 }
 
 test "a quarter of the way round, the satellite is furthest north" {
-  eastward = below(Orbit { ..from_greenwich(500.0, 30.0), phase: 90.0 }, 0)
+  eastward = below(Circle { ..from_greenwich(500.0, 30.0), phase: 90.0 }, 0)
   expect eastward.latitude.is_near(30.0, 0.2) and eastward.longitude.is_near(90.0, 1e-6)
 
-  westward = below(Orbit { ..from_greenwich(500.0, 150.0), phase: 90.0 }, 0)
+  westward = below(Circle { ..from_greenwich(500.0, 150.0), phase: 90.0 }, 0)
   expect westward.latitude.is_near(30.0, 0.2) and westward.longitude.is_near(-90.0, 1e-6)
 }

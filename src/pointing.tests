@@ -1,5 +1,5 @@
 import ./orbit
-import ./samples { clear_pass, equatorial_sky, pass_at_zero }
+import ./samples { clear_pass, equatorial, equatorial_sky, pass_at_zero }
 
 const utc = Zone { offset: 0 }
 
@@ -28,12 +28,12 @@ test "a mast that's passed between two seconds is named, and not what's beside i
   flat = equatorial_sky("0,0,Field\n315,0,\n315,80,Mast\n315,0,Field")
   sky = Sky {
     ..flat,
-    orbit: orbit.Orbit {
-      ..flat.orbit,
+    orbit: :circle(orbit.Circle {
+      ..equatorial,
       inclination: 10.0,
       phase: 20.0,
-      node: flat.orbit.node - 20.0,
-    },
+      node: equatorial.node - 20.0,
+    }),
   }
 
   expect rows(sky, pass_at_zero(sky), utc).filter(row => row.sight == :blocked).map(row => row.note)
@@ -55,7 +55,11 @@ test "long passes have fewer marks" {
 
 test "marks fall on the local clock's round times" {
   low = equatorial_sky("0,0,")
-  pass = pass_at_zero(Sky { ..low, orbit: orbit.Orbit { ..low.orbit, altitude_km: 20_000.0 } })
+  pass = pass_at_zero(Sky {
+    ..low,
+    orbit: :circle(orbit.Circle { ..equatorial, altitude_km: 20_000.0 }),
+  })
+
   kathmandu = Zone { offset: 345 }
   shown = marks(pass, kathmandu).map(second => kathmandu.time(second))
 

@@ -2,23 +2,37 @@
 import ./earth
 import ./orbit
 import ./passes { Pass }
+import ./sample_sets { only_set }
+import ./satellite { Satellite }
 import ./sky { Sky }
 import ./skyline
 
-// The station is at latitude 0 and longitude 0, and the satellite flies due east along the equator.
-// It's 500 km overhead at second 0, which is midnight in UTC.
+// The satellite flies due east along the equator. It's 500 km over longitude 0 at second 0, which
+// is midnight in UTC.
+pub const equatorial = orbit.Circle {
+  altitude_km: 500.0,
+  inclination: 0.0,
+  node: earth.turn_at(0),
+  phase: 0.0,
+  epoch: 0,
+}
+
+// The station is at latitude 0 and longitude 0.
 pub fn equatorial_sky(readings: Str) -> Sky {
   Sky {
-    orbit: orbit.Orbit {
-      altitude_km: 500.0,
-      inclination: 0.0,
-      node: earth.turn_at(0),
-      phase: 0.0,
-      epoch: 0,
-    },
+    orbit: :circle(equatorial),
     station: earth.Station(earth.Place { latitude: 0.0, longitude: 0.0 }, 0.0),
     skyline: skyline.parse("bearing,elevation,name\n{readings}"),
     declination: 0.0,
+  }
+}
+
+// The station is in Nairobi, and nothing stands around it.
+pub fn sky_of_set(set: Str) -> Sky {
+  Sky {
+    ..equatorial_sky("0,0,"),
+    orbit: :elements(Satellite(only_set(set))),
+    station: earth.Station(earth.Place { latitude: -1.2795, longitude: 36.8165 }, 1.68),
   }
 }
 

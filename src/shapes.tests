@@ -104,7 +104,9 @@ pub fn is_filled(outlines: [List<Vec2<F64>>], point: Vec2<F64>) -> Bool {
 // Returns its lines, which are the last words on a card.
 pub fn small_print(svg: Str) -> List<Shape> {
   lines = find(svg, "text", "small")
-  first = lines.find_where(line => line.words.starts_with("Orbit ")) else panic("it's there")
+  first = lines.find_where(
+    line => line.words.starts_with("Orbit ") or line.words.starts_with("Elements of ")
+  ) else panic("it's there")
   copy lines[first..]
 }
 

@@ -1,4 +1,5 @@
-import ./samples { equatorial_sky, pass_at_zero }
+import ./orbit { Circle }
+import ./samples { equatorial, equatorial_sky, pass_at_zero }
 
 // From the horizon to the zenith is acos(6378.137 / 6878.137) = 21.981 degrees of orbit, and the
 // satellite gains 0.059236 degrees a second on the ground, so that takes 371.1 seconds.
@@ -33,9 +34,10 @@ type Degrees = Int where -180 <= it < 180
 
 // Returns where the satellite is part of the way through a second, by moving its orbit on.
 fn look_within(sky: Sky, second: Int, share: F64) -> Look {
-  phase = sky.orbit.phase + share * 360.0 / sky.orbit.period_seconds()
-  node = sky.orbit.node - share * 360.0 / 86_164.1
-  Sky { ..sky, orbit: Orbit { ..sky.orbit, phase, node } }.look_at(second)
+  :circle(circle) = sky.orbit else panic("it's on a circle")
+  phase = circle.phase + share * 360.0 / circle.period_seconds()
+  node = circle.node - share * 360.0 / 86_164.1
+  Sky { ..sky, orbit: :circle(Circle { ..circle, phase, node }) }.look_at(second)
 }
 
 test "a mast blocks just the second in which it hides the satellite, however thin it is" (
@@ -50,7 +52,12 @@ test "a mast blocks just the second in which it hides the satellite, however thi
 ) {
   // The satellite goes either way round, and `miss` says how far from overhead.
   flat = equatorial_sky("0,0,")
-  orbit = Orbit { ..flat.orbit, inclination: F64(tilt), node: flat.orbit.node + F64(miss) + 0.5 }
+  orbit = Orbit.circle(Circle {
+    ..equatorial,
+    inclination: F64(tilt),
+    node: equatorial.node + F64(miss) + 0.5,
+  })
+
   open = Sky { ..flat, orbit, declination: F64(declination) }
 
   look = look_within(open, second, F64(tenths) / 10.0)
