@@ -5,15 +5,17 @@ import ./disc
 import ./drawing { circle, group, path, rectangle, text }
 import ./ground_map
 import ./local_time { Zone, ZonedTime, is_in_calendar }
+import ./orbit { Orbit }
 import ./passes { Pass }
 import ./pointing { Row }
+import ./satellite
 import ./schedule { Search }
 import ./timeline
 
 const style: Html = embed "card_style.html"
 
-// These are the proportions of A4 on its side. A card grows taller if its table or its small print
-// needs more room.
+// These are the proportions of A4 on its side. A card grows taller if its heading, its table or its
+// small print needs more room.
 const width = 1188.0
 const least_height = 840.0
 const margin = 36.0
@@ -22,9 +24,13 @@ const disc_centre = vec2(344.0, 416.0)
 const map_centre = vec2(814.0, 246.0)
 const table_corner = vec2(676.0, 392.0)
 const table_width = width - margin - table_corner.x
+const heading_line_height = 24.0
 const line_height = 18.0
 const note_left = 282.0
 const note_type_size = 13.0
+
+// The name is in bold type of size 16, whose letters are no wider than plain ones of this size.
+const name_type_size = 20.0
 const small_type_size = 11.0
 const small_line_height = 14.0
 
@@ -49,15 +55,17 @@ pub fn draw(search: Search, pass: Pass, number: Int, total: Int) -> Text {
   (pointing_table, table_height) = draw_table(rows, pass, search.zone)
   small_lines = drawing.wrap(small_print(search), small_type_size, width - margin)
   overflow = small_line_height * F64(small_lines.size - 1)
-  height = max(least_height, table_corner.y + table_height + 50.0) + overflow
+  headlines = satellite_lines(search.sky.orbit, pass)
+  drop = vec2(0.0, heading_line_height * F64(headlines.size))
+  height = max(least_height, table_corner.y + table_height + 50.0) + overflow + drop.y
   content = Html.join([
     rectangle("paper", vec2(0.0, 0.0), vec2(width, height)),
-    draw_heading(pass, search.zone, number, total),
-    group("disc", disc_centre, disc.draw(search.sky, pass, search.zone)),
-    group("key", vec2(margin, 744.0), draw_key(pass)),
-    group("timeline", vec2(margin, 760.0), timeline.draw(pass, search.zone)),
-    group("map", map_centre, ground_map.draw(search.sky, pass, search.zone)),
-    group("table", table_corner, pointing_table),
+    draw_heading(pass, search.zone, number, total, headlines),
+    group("disc", disc_centre + drop, disc.draw(search.sky, pass, search.zone)),
+    group("key", vec2(margin, 744.0) + drop, draw_key(pass)),
+    group("timeline", vec2(margin, 760.0) + drop, timeline.draw(pass, search.zone)),
+    group("map", map_centre + drop, ground_map.draw(search.sky, pass, search.zone)),
+    group("table", table_corner + drop, pointing_table),
     draw_small_print(small_lines, height - overflow - 22.0),
   ])
 
@@ -70,7 +78,18 @@ pub fn draw(search: Search, pass: Pass, number: Int, total: Int) -> Text {
   svg.xml()
 }
 
-fn draw_heading(pass: Pass, zone: Zone, number: Int, total: Int) -> Html {
+// Returns the lines that a set adds to the heading.
+fn satellite_lines(orbit: Orbit, pass: Pass) -> List<Text> {
+  :elements(followed) = orbit else return []
+  var lines = drawing.wrap(followed.title(), name_type_size, width - 2.0 * margin)
+  if followed.may_mistime(pass) {
+    lines.push("Over {satellite.fresh_days} days from the epoch: may be mistimed")
+  }
+
+  lines
+}
+
+fn draw_heading(pass: Pass, zone: Zone, number: Int, total: Int, headlines: [Text]) -> Html {
   date = zone.date(pass.rise)
   times = "{zone.time(pass.rise)} to {zone.time_since(pass.rise, pass.set)}"
   sum = "{pass.clear_seconds()} s clear + {pass.blocked_seconds()} s blocked = {pass.seconds()} s"
@@ -83,7 +102,15 @@ fn draw_heading(pass: Pass, zone: Zone, number: Int, total: Int) -> Html {
     ),
     text("subtitle strong end", vec2(width - margin, 52.0), "Card {number} of {total}"),
     text("subtitle end", vec2(width - margin, 78.0), "Times are {zone.name()}"),
-    rectangle("rule", vec2(margin, 92.0), vec2(width - 2.0 * margin, 2.0)),
+    Html.join(List.filled_by(headlines.size, index => {
+      at = vec2(margin, 78.0 + heading_line_height * F64(index + 1))
+      text("subtitle strong satellite", at, headlines[index])
+    })),
+    rectangle(
+      "rule",
+      vec2(margin, 92.0 + heading_line_height * F64(headlines.size)),
+      vec2(width - 2.0 * margin, 2.0),
+    ),
   ])
 }
 

@@ -214,3 +214,38 @@ test "a set's small print has its epoch in place of a circle's numbers" {
     "Elements of 2027-01-06T15:49:08+03:00. Seen from -1.2795°, 36.8165°. Bearings are from true north.",
   ]
 }
+
+fn headlines(svg: Str) -> List<Text> {
+  shapes.find(svg, "text", "satellite").map(line => line.plain_words())
+}
+
+test "a set's card names its satellite, and a circle's names none" {
+  expect headlines(card_of_set("<Tom & Jo>\n{kipepeo}", kipepeo_epoch)) == ["<Tom & Jo> (99001)"]
+  expect headlines(card_of_set(kipepeo, kipepeo_epoch)) == ["Satellite 99001"]
+  expect headlines(card_at_zero(equatorial_sky("0,0,"))) == []
+}
+
+test "a card that's over 7 days from the epoch says so" {
+  expect headlines(card_of_set(kipepeo, kipepeo_epoch + each(-8, 7) * 86_400))
+    == ["Satellite 99001", "Over 7 days from the epoch: may be mistimed"]
+}
+
+test "any satellite's name is whole, and pushes the rest of the card down" (runs: List<(u8, u8)>) {
+  name = "A{name_from(runs)}".repeat(3)
+  svg = card_of_set("{name}\n{kipepeo}", kipepeo_epoch + 8 * 86_400)
+  expect headlines(svg).join("").replace(" ", "").starts_with("{name.replace(" ", "")}(99001)")
+
+  rule = shapes.find(svg, "rect", "rule")[0].number("y")
+  for line in shapes.find(svg, "text", "satellite") {
+    expect line.number("x") + 1.2 * line.width(16.0) <= shapes.visible_size(svg).x
+    expect 78.0 + 16.0 <= line.number("y") <= rule - 4.0
+  }
+
+  plain = card_at_zero(equatorial_sky("0,0,"))
+  for part in ["disc", "key", "timeline", "map", "table"] {
+    expect shapes.find(svg, "g", part)[0].origin()
+      == shapes.find(plain, "g", part)[0].origin() + vec2(0.0, rule - 92.0)
+  }
+
+  shapes.expect_table_to_fit(svg)
+}
