@@ -2,6 +2,7 @@
 import unicode
 import ./local_time { Zone }
 import ./passes { Pass, Required, Second }
+import ./satellite
 import ./sky { Sky }
 
 // How far beyond either end of the search a pass is followed. There has to be a limit, since a
@@ -57,7 +58,9 @@ pub fn Search.listing(self, found: [Pass]) -> Text {
     }
   }
 
-  if found.is_empty() { return "The satellite doesn't rise in that time.\n" }
+  if found.is_empty() {
+    return "{@opening()}The satellite doesn't rise in that time.\n"
+  }
 
   var rows: List<List<Text>> = [
     ["Date", "Rise", "Set", "Peak", "Length", "Clear", "Blocked", "Unbroken", "Card"],
@@ -76,10 +79,23 @@ pub fn Search.listing(self, found: [Pass]) -> Text {
   columns =
     unicode.format_table(rows, [:left, :left, :left, :right, :right, :right, :right, :right])
   """
-    {columns}
+    {@opening()}{columns}
     {cards.with_noun("card", "cards")} from {found.size.with_noun("pass", "passes")}. A card needs {@required} s clear without a break. Times are {@zone.name()}.
-
+    {@warning(found)}
     """
+}
+
+// A circle's list has no opening, and no warning.
+fn Search.opening(self) -> Text {
+  :elements(followed) = @sky.orbit else return ""
+  "{followed.title()}, elements of {followed.epoch_in(@zone)}.\n\n"
+}
+
+fn Search.warning(self, found: [Pass]) -> Text {
+  :elements(followed) = @sky.orbit else return ""
+  count = found.count(pass => followed.may_mistime(pass))
+  if count == 0 { return "" }
+  "Passes over {satellite.fresh_days} days from the epoch, which may be mistimed: {count}.\n"
 }
 
 fn Search.row(self, pass: Pass, card: Int?) -> List<Text> {
