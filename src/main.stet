@@ -4,10 +4,14 @@ import cli
 import io
 import system
 import ./card_folder { HasEarlierCards }
+import ./catalogue
 import ./options { Options }
+import ./orbit { Orbit }
 import ./passes { Pass }
+import ./satellite { Satellite }
 import ./schedule { Search }
 import ./skyline { Skyline }
+import ./tle
 
 // So the claims of `run` cover all that the program does to files.
 claim never uses files except [run]
@@ -20,9 +24,61 @@ fn read_skyline(path: Path, name: Str) -> Skyline {
   skyline.parse(text) catch e { fail Failure.bad_input("{name}: {e}") }
 }
 
+fn read_orbit(given: Options) -> Orbit {
+  file = given.tle else return :circle(given.circle())
+  contents = io.read(file.path()) catch e { fail Failure.bad_input("{e.unquoted()}") }
+  sets = tle.parse(contents) catch e { fail Failure.bad_input("{file.text()}: {e}") }
+  chosen = catalogue.choose(
+    sets,
+    given.satellite,
+    Moment.from_seconds(given.start.second),
+  ) catch e {
+    fail Failure.bad_input("{file.text()}: {e}")
+  }
+
+  :elements(Satellite(sets[chosen]))
+}
+
+// A set's limits come first, since SGP4 gives nonsense beyond them.
+fn find_within_limits(search: Search) -> List<Pass> {
+  if search.sky.orbit is :elements(followed) {
+    followed.check_search(search.from, search.to) catch e {
+      fail Failure.bad_input(followed.explain(e, search.zone))
+    }
+  }
+
+  found = search.find_passes() catch _ {
+    fail Failure.bad_input(
+      "the satellite stays up for over {schedule.overrun_days} days beyond the search, so it has no whole pass to follow"
+    )
+  }
+
+  if search.sky.orbit is :elements(followed) {
+    for pass in found {
+      followed.check_pass(pass) catch e { fail Failure.bad_input(followed.explain(e, search.zone)) }
+    }
+  }
+
+  found
+}
+
 spec fn was_found(search: Search, found: [Pass]) -> Bool {
   any Search.find_passes(searched) returned answer {
     identical(searched, search) and answer == found
+  }
+}
+
+spec fn is_as_given(orbit: Orbit, given: Options) -> Bool {
+  match orbit {
+    :circle(circle) => given.tle is none
+      and given.altitude is some(altitude)
+      and given.inclination is some(inclination)
+      and identical(circle.altitude_km, altitude)
+      and identical(circle.inclination, inclination)
+      and identical(circle.node, given.node else 0.0)
+      and identical(circle.phase, given.phase else 0.0)
+      and circle.epoch == given.start.second
+    :elements(_) => given.tle is not none
   }
 }
 
@@ -41,12 +97,7 @@ fn run(given: Options) {
 
   // It's of the orbit, the place and the compass that were given.
   claim before Search.find_passes(search) {
-    search.sky.orbit is :circle(orbit)
-      and identical(orbit.altitude_km, given.altitude)
-      and identical(orbit.inclination, given.inclination)
-      and identical(orbit.node, given.node)
-      and identical(orbit.phase, given.phase)
-      and orbit.epoch == given.start.second
+    is_as_given(search.sky.orbit, given)
       and identical(search.sky.station.place.latitude, given.latitude)
       and identical(search.sky.station.place.longitude, given.longitude)
       and identical(search.sky.declination, given.declination)
@@ -65,12 +116,8 @@ fn run(given: Options) {
     any Search.listing(_, _) returned listing { io.printed() == listing.bytes }
   }
 
-  search = given.search(read_skyline(given.skyline.path(), given.skyline.text()))
-  found = search.find_passes() catch _ {
-    fail Failure.bad_input(
-      "the satellite stays up for over {schedule.overrun_days} days beyond the search, so it has no whole pass to follow"
-    )
-  }
+  search = given.search(read_orbit(given), read_skyline(given.skyline.path(), given.skyline.text()))
+  found = find_within_limits(search)
 
   if given.out is some(out) {
     card_folder.save(out.path(), search, found, given.replace) catch e {

@@ -2,7 +2,7 @@
 import cli
 import ./earth
 import ./local_time { ZonedTime }
-import ./orbit { Circle }
+import ./orbit { Circle, Orbit }
 import ./schedule { Search }
 import ./sky { Sky }
 import ./skyline { Skyline }
@@ -26,10 +26,12 @@ const latest_second = 253_370_764_800
 // Makes a pointing card for each pass of a satellite that clears your skyline. Angles are in
 // degrees.
 pub data Options {
-  altitude: Altitude,  // the orbit's height above the equator
-  inclination: Inclination,  // the orbit's tilt from the equator
-  node: Angle = 0.0,  // the right ascension of the orbit's ascending node
-  phase: Angle = 0.0,  // how far past that node the satellite is at the start
+  tle: cli.File?,  // a file of two-line element sets, in place of a circle's four options
+  satellite: Text?,  // the name or the catalogue number to follow, if that file has several
+  altitude: Altitude?,  // a circle's height above the equator (required without --tle)
+  inclination: Inclination?,  // its tilt from the equator (required without --tle)
+  node: Angle?,  // the right ascension of its ascending node (0 by default)
+  phase: Angle?,  // how far past that node the satellite is at the start (0 by default)
   start: ZonedTime,  // as in 2027-01-07T18:00:00+03:00, whose offset the cards use
   span: WholeSeconds = 24h,  // how long to search
   latitude: Latitude,  // where you stand, with south negative
@@ -41,10 +43,19 @@ pub data Options {
   out: cli.File?,  // the folder to save the cards in. Without it, the passes are only listed
   replace: Bool,  // delete the cards that an earlier run left in that folder
 }
-  where earliest_second <= start.second <= latest_second - span.seconds(),
+  where tle is not none or satellite is none, "--satellite needs --tle",
+    tle is not none or altitude is not none, "--altitude is needed, unless you give --tle",
+    tle is not none or inclination is not none, "--inclination is needed, unless you give --tle",
+    tle is none or altitude is none, "--altitude can't be given with --tle",
+    tle is none or inclination is none, "--inclination can't be given with --tle",
+    tle is none or node is none, "--node can't be given with --tle",
+    tle is none or phase is none, "--phase can't be given with --tle",
+    earliest_second <= start.second <= latest_second - span.seconds(),
     "the search has to be within the years 1 to 9998"
 
 pub Options is cli.Cli {
+  tle as "--tle FILE"
+  satellite as "--satellite NAME"
   altitude as "--altitude KM"
   inclination as "--inclination DEGREES"
   node as "--node DEGREES"
@@ -57,17 +68,23 @@ pub Options is cli.Cli {
   out as "-o --out FOLDER"
 }
 
-pub fn Options.search(self, take outline: Skyline) -> Search {
+pub fn Options.circle(self) -> Circle {
+  require @tle is none
+
+  Circle {
+    altitude_km: @altitude else panic("a circle has an altitude"),
+    inclination: @inclination else panic("a circle has an inclination"),
+    node: @node else 0.0,
+    phase: @phase else 0.0,
+    epoch: @start.second,
+  }
+}
+
+pub fn Options.search(self, take orbit: Orbit, take outline: Skyline) -> Search {
   from = @start.second
   place = earth.Place { latitude: @latitude, longitude: @longitude }
   sky = Sky {
-    orbit: :circle(Circle {
-      altitude_km: @altitude,
-      inclination: @inclination,
-      node: @node,
-      phase: @phase,
-      epoch: from,
-    }),
+    orbit,
     station: earth.Station(place, @height / 1000.0),
     skyline: outline,
     declination: @declination,

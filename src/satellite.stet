@@ -7,9 +7,9 @@ import ./sgp4
 import ./tle { ElementSet }
 
 pub const fresh_days = 7
-pub const longest_days = 30
-pub const longest_period_minutes = 225.0
-pub const lowest_km = 100.0
+const longest_days = 30
+const longest_period_minutes = 225.0
+const lowest_km = 100.0
 
 pub type Satellite { pub readonly set: ElementSet, model: sgp4.Model }
 
@@ -63,6 +63,14 @@ pub spec fn is_within(days: Int, set: ElementSet, second: Int) -> Bool {
 // The set's own figure and SGP4's differ by some seconds, and either can be the longer.
 pub fn Satellite.is_too_slow(self) -> Bool {
   max(1440.0 / @set.turns_a_day, @model.period_minutes()) >= longest_period_minutes
+}
+
+pub fn Satellite.explain(self, refusal: Refusal, zone: Zone) -> Text {
+  match refusal {
+    :too_slow => "{@title()} has a period of {longest_period_minutes} minutes or more, which is too long for near-Earth SGP4"
+    :too_far_from_epoch => "the search goes over {longest_days} days from the epoch of {@title()}, which is {@epoch_in(zone)}"
+    :come_down(second) => "{@title()} has come down: at {ZonedTime { second, zone }}, SGP4 fails or puts it under {lowest_km} km"
+  }
 }
 
 pub fn Satellite.check_search(self, from: Second, to: Second) {
