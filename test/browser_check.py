@@ -9,6 +9,7 @@ from pathlib import Path
 import browser
 
 ROOF = Path(__file__).resolve().parent.parent / "examples" / "nairobi-roof.csv"
+SETS = ROOF.with_name("kipepeo.tle")
 NAIROBI = "--start 2027-01-07T22:30:00+03:00 --latitude -1.2795 --longitude 36.8165 --height 1680"
 EXAMPLE = f"{NAIROBI} --altitude 550 --inclination 97.6 --node 93 --phase 20"
 HIGHER = f"{NAIROBI} --altitude 1400 --inclination 51.6"
@@ -36,6 +37,13 @@ def card_with_name(folder, name):
     skyline = Path(f"{folder}.csv")
     skyline.write_text(f"bearing,elevation,name\n0,10,{name}\n", encoding="utf-8")
     return make_cards(folder, f"{EXAMPLE} --span 3h", skyline)[0]
+
+
+def card_of_satellite(folder, name):
+    """Its pass is over 7 days from the epoch, so the heading has the warning too."""
+    sets = Path(f"{folder}.tle")
+    sets.write_text(SETS.read_text().replace("KIPEPEO-1", name), encoding="utf-8")
+    return make_cards(folder, f"{NAIROBI} --tle {sets} --start 2027-01-13T23:10:00+03:00 --span 1m")[0]
 
 
 def check_screen(card):
@@ -73,6 +81,8 @@ if __name__ == "__main__":
     cards += [card_with_name(f"words{count}", "very " * count) for count in [100, 1000, 10_000]]
     cards += make_cards("precise", PRECISE) + make_cards("circling", CIRCLING)
     cards.append(card_with_name("wide", " ".join(letter * 40 for letter in "W@Щ塔🏢")))
+    cards.append(card_of_satellite("set", "KIPEPEO-1"))
+    cards.append(card_of_satellite("wide-set", " ".join(letter * 250 for letter in "Wmirb@Щ塔")))
     for card in cards:
         check_screen(card)
         check_print(card)
