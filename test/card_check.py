@@ -78,7 +78,9 @@ class Card:
         self.check_skyline()
         self.check_timeline()
         self.check_track("disc", lambda second: on_disc(*self.survey.look(second)[:2]))
-        self.check_track("map", lambda second: 120 * polar(*self.survey.ground(second)))
+        scale = 120 / self.survey.reach(self.rise, self.end)
+        self.check_track("map", lambda second: scale * polar(*self.survey.ground(second)))
+        self.check_caption()
 
     def check_heading(self, number, total):
         first, sights = self.survey.local(self.rise), self.sights
@@ -88,11 +90,22 @@ class Card:
             f"{sights.count('o')} s clear + {sights.count('#')} s blocked = {len(sights)} s."
             f" The longest clear stretch is {max(map(len, sights.split('#')))} s.",
             f"Card {number} of {total}", f"Times are {first.tzname()}"]
+        assert [each.text for each in with_class(self.root, "satellite")] == (
+            self.survey.headlines(self.rise))
 
         every = "every minute" if self.minutes == 1 else f"every {self.minutes} minutes"
         key = [each.text.strip() if each.text else each.get("class") for each in self.part("key")]
         assert key[:8] == ["clear-track", "clear", "blocked-track", "blocked",
                            "buildings", "skyline", "clear-mark", every]
+
+    def check_caption(self):
+        if not self.survey.headlines(self.rise):
+            return
+        _, rises, sets, *_ = with_class(self.part("caption"), "small")
+        for line, verb, second in [(rises, "Rises", self.rise), (sets, "Sets", self.end)]:
+            km = int(line.text.removeprefix(f"{verb} about ").removesuffix(" km out."))
+            assert abs(km - 6378.137 * self.survey.ground(second)[1]) < 25.1, line.text
+        assert not with_class(self.part("map"), "horizon")
 
     def shown_peak(self):
         """A slow pass is so flat at its top that only rounding says which second is the highest."""

@@ -7,10 +7,10 @@ import random
 import subprocess
 from collections import Counter
 from concurrent.futures import ProcessPoolExecutor
-from math import degrees
+from math import degrees, floor, pi, sqrt
 
 from card_check import Card
-from sky_model import Survey, sidereal_angle
+from sky_model import SetSurvey, Survey, sidereal_angle
 
 
 def usual_survey(rng):
@@ -72,6 +72,26 @@ def hovering_survey(rng):
     return survey
 
 
+def set_survey(rng, perigees, eccentricities, days):
+    """Draws a set from any year, and a search that starts up to so many days to either side."""
+    eccentricity = round(rng.choice(eccentricities) * rng.uniform(0.5, 1), 7)
+    axis = (6378.135 + rng.uniform(*perigees)) / (1 - eccentricity)
+    turns = round(86400 / (2 * pi) * sqrt(398600.8 / axis**3), 8)
+    inclination = rng.choice([0, 180, *(round(rng.uniform(0, 180), 4) for _ in range(10))])
+    node, perigee, anomaly = (round(rng.uniform(0, 360), 4) for _ in range(3))
+    bstar = rng.randrange(-1000, 9000) / 1e7
+
+    given = dict(latitude=rng.uniform(-1, 1) * min(inclination, 180 - inclination),
+                 longitude=rng.uniform(-180, 180), height=rng.uniform(0, 3000),
+                 declination=rng.uniform(-20, 20))
+    zone = datetime.timezone(datetime.timedelta(minutes=rng.randrange(-1439, 1440)))
+    fields = [6 * 3600, zone, rng.choice([1, 30, 120]), odd_skyline(rng),
+              rng.randint(1957, 2056), rng.randrange(10**8, 366 * 10**8),
+              (inclination, node, eccentricity, perigee, anomaly, turns, bstar)]
+    start = floor(SetSurvey(given, 0, *fields).epoch) + int(86400 * rng.uniform(-days, days))
+    return SetSurvey(given, start, *fields)
+
+
 def as_typed(rng, readings):
     """People capitalise a header as they like, and may leave off a nameless row's last comma."""
     header = [rng.choice([name, name.title(), name.upper()])
@@ -85,15 +105,21 @@ def check(job):
     with open(f"{folder}.csv", "w", encoding="utf-8", newline="") as file:
         csv.writer(file).writerows(as_typed(random.Random(folder), readings))
 
+    options = [f"--{name}={value}" for name, value in survey.given.items()]
+    if isinstance(survey, SetSurvey):
+        with open(f"{folder}.tle", "w", encoding="utf-8") as file:
+            file.write(survey.file())
+        options.append(f"--tle={folder}.tle")
+
     run = subprocess.run(
-        [os.environ["PROGRAM"], *(f"--{name}={value}" for name, value in survey.given.items()),
+        [os.environ["PROGRAM"], *options,
          "--start", survey.local(survey.start).isoformat(), "--span", f"{survey.span}s",
          "--min-clear", f"{survey.required}s", "--skyline", f"{folder}.csv", "--out", folder],
         capture_output=True, encoding="utf-8")
 
     passes = survey.passes()
-    if passes is None:
-        assert run.returncode == 2 and "no whole pass" in run.stderr, (folder, run)
+    if words := survey.refusal(passes):
+        assert run.returncode == 2 and words in run.stderr, (folder, run)
         assert run.stdout == "" and not os.path.exists(folder), folder
         return Counter(refusals=1)
 
@@ -117,6 +143,13 @@ def check(job):
 
     listed = [" ".join(line.split()) for line in run.stdout.splitlines() if line[4:5] == "-"]
     assert listed == lines, (folder, listed, lines)
+    if isinstance(survey, SetSurvey):
+        epoch = survey.local(floor(survey.epoch)).isoformat()
+        assert run.stdout.startswith(f"Nyota <1> (B0042), elements of {epoch}.\n\n"), folder
+        counts.update(stale=sum(survey.is_stale(rise) for rise, _ in passes))
+        warning = run.stdout.partition("may be mistimed: ")[2]
+        assert warning == (f"{counts['stale']}.\n" if counts["stale"] else ""), folder
+
     assert sorted(os.listdir(folder)) == list(cards), folder
     for number, (name, card) in enumerate(cards.items(), 1):
         try:
@@ -137,6 +170,11 @@ KINDS = {
     "low": (lambda rng: odd_survey(rng, 100, 1500, 6 * 3600), 30, Counter(cards=25, masts=5)),
     "lowest": (lambda rng: odd_survey(rng, 100, 200, 6 * 3600), 20, Counter(cards=10)),
     "usual": (usual_survey, 40, Counter(cards=51, across_midnight=1)),
+    "set": (lambda rng: set_survey(rng, (350, 1500), [0, 1e-4, 0.002, 0.02], 33), 20,
+            Counter(cards=15, stale=10, refusals=1)),
+    "oval": (lambda rng: set_survey(rng, (200, 600), [0.1, 0.3, 0.44], 29), 12, Counter(cards=10)),
+    "falling": (lambda rng: set_survey(rng, (95, 240), [0.001, 0.01, 0.05], 3), 30,
+                Counter(cards=10, refusals=4)),
 }
 
 if __name__ == "__main__":

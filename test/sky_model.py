@@ -9,7 +9,10 @@ import datetime
 import functools
 import itertools
 import re
-from math import acos, asin, atan, atan2, cos, degrees, hypot, radians, sin, sqrt, tan
+from fractions import Fraction
+from math import acos, asin, atan, atan2, cos, degrees, floor, hypot, radians, sin, sqrt, tan
+
+from sgp4_model import sgp4
 
 EQUATOR_KM, POLE_KM = 6378.137, 6356.752314245
 OVERRUN = 7 * 86400
@@ -59,8 +62,7 @@ class Survey:
         return (bearing - given["declination"]) % 360, elevation, hypot(x, y, z)
 
     def ground(self, second):
-        """Returns the true bearing of the place below the satellite, and how far away that is, as a
-        share of the way to where the satellite rises."""
+        """Returns the true bearing of the place below the satellite, and how many radians away it is."""
         ascension, north, radius = self.satellite(second)
 
         # This is Bowring's formula for the latitude.
@@ -71,7 +73,18 @@ class Survey:
 
         hour = sidereal_angle(second) + radians(self.given["longitude"]) - ascension
         bearing, elevation = seen_from(radians(self.given["latitude"]), hour, below)
-        return bearing, radians(90 - elevation) / acos(EQUATOR_KM / radius)
+        return bearing, radians(90 - elevation)
+
+    def reach(self, rise, end):
+        """Returns how many radians of the ground a pass's map is scaled to."""
+        return acos(EQUATOR_KM / (EQUATOR_KM + self.given["altitude"]))
+
+    def headlines(self, rise):
+        return []
+
+    def refusal(self, passes):
+        """Returns some words of the message, if the run is refused."""
+        return "no whole pass" if passes is None else None
 
     @functools.cached_property
     def ring(self):
@@ -140,6 +153,60 @@ class Survey:
         during = "".join(map(self.sight, range(self.start, self.start + self.span)))
         return [(self.start - len(before) + found.start(), found.group())
                 for found in re.finditer("[o#]+", before[::-1] + during + after)]
+
+
+@dataclasses.dataclass
+class SetSurvey(Survey):
+    year: int
+    day: int  # in hundred-millionths
+    elements: tuple  # as sgp4 takes them, and already rounded as a set has them
+
+    def file(self):
+        inclination, node, eccentricity, perigee, anomaly, turns, bstar = self.elements
+        lines = [
+            f"1 B0042U 26001A   {self.year % 100:02}{self.day / 1e8:012.8f}  .00002000  00000+0"
+            f" {round(bstar * 1e7): 06}-2 0  999",
+            f"2 B0042 {inclination:8.4f} {node:8.4f} {round(eccentricity * 1e7):07} {perigee:8.4f}"
+            f" {anomaly:8.4f} {turns:11.8f} 1234"]
+        return "Nyota <1>\n" + "".join(
+            f"{line}{sum(int(c) if c.isdigit() else c == '-' for c in line) % 10}\n" for line in lines)
+
+    @functools.cached_property
+    def epoch(self):
+        new_year = datetime.datetime(self.year, 1, 1, tzinfo=datetime.timezone.utc)
+        return int(new_year.timestamp()) + 86400 * (Fraction(self.day, 10**8) - 1)
+
+    @functools.cached_property
+    def position(self):
+        whole, part, after = floor(self.epoch), float(self.epoch % 1), sgp4(*self.elements)
+        return lambda second: after((second - whole - part) / 60) or (1, 0, 0)
+
+    def satellite(self, second):
+        x, y, z = self.position(second)
+        return atan2(y, x), atan2(z, hypot(x, y)), hypot(x, y, z)
+
+    def reach(self, rise, end):
+        return max(self.ground(second)[1] for second in range(rise, end + 1))
+
+    def is_stale(self, rise):
+        return abs(rise - self.epoch) > 7 * 86400
+
+    def headlines(self, rise):
+        return ["Nyota <1> (B0042)"] + ["Over 7 days from the epoch: may be mistimed"] * self.is_stale(rise)
+
+    def refusal(self, passes):
+        ends = [self.start, self.start + self.span]
+        if any(abs(end - self.epoch) > 30 * 86400 for end in ends):
+            return "30 days"
+
+        # No satellite falls as fast as 8 km a second.
+        ends += [floor(self.epoch), *(rise + at for rise, sights in passes for at in (0, len(sights)))]
+        second = min(ends)
+        while second <= max(ends):
+            spare = self.satellite(second)[2] - EQUATOR_KM - 100
+            if spare < 0:
+                return "come down"
+            second += 1 + int(spare / 8)
 
 
 def seen_from(latitude, hour, north):
