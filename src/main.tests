@@ -2,7 +2,7 @@
 import server/scenarios {
   CommandResult, check_concurrent, read_file, run_command, set_disk_fault, write_file,
 }
-import ./sample_sets { edited, jiwe, kipepeo, twiga, vanguard }
+import ./sample_sets { jiwe, kipepeo, twiga, vanguard }
 import ./shapes
 
 // The satellite flies east along the equator, and is overhead at midnight. It comes round again
@@ -470,6 +470,23 @@ test "a set that's refused leaves no list, and no change to the folder" with sce
     result = follow(sets, "{first_evening} --replace {arguments}")
     expect (result.exit_code, result.stdout) == (2, "") and result.stderr.contains(words)
     expect read_file(first_card) == "old"
+  })
+}
+
+// By test/sgp4_model.py, it goes under 100 km at 00:32:54, over this place.
+test "a satellite that comes down during a pass is refused, though the search ends first"
+    with scenarios {
+  last_minute = "--start 2027-01-18T00:31:00Z --span 1m"
+  with_tool(() => {
+    write_file(first_card, "old")
+    expect follow(jiwe, "{last_minute} --latitude 48.7 --longitude -116.1 --replace")
+      == CommandResult {
+        exit_code: 2,
+        stderr: "passcards: Satellite 99004 has come down: at 2027-01-18T00:32:54+00:00, SGP4 fails or puts it under 100 km\n",
+      }
+
+    expect read_file(first_card) == "old"
+    expect follow(jiwe, "{last_minute} --replace").exit_code == 0
   })
 }
 
