@@ -82,6 +82,31 @@ spec fn is_as_given(orbit: Orbit, given: Options) -> Bool {
   }
 }
 
+spec fn was_chosen(set: tle.ElementSet, given: Options) -> Bool {
+  any catalogue.choose(sets, wanted, start) returned at {
+    identical(sets.get(at), some(set))
+      and wanted == given.satellite
+      and start.micros() == given.start.second * 1_000_000
+      and was_read(sets, given)
+  }
+}
+
+spec fn was_read(sets: [tle.ElementSet], given: Options) -> Bool {
+  any io.read(path, _) returned contents {
+    given.tle is some(file)
+      and identical(path, file.path())
+      and any tle.parse(parsed) returned answer {
+        parsed == contents and identical(answer[..], sets)
+      }
+  }
+}
+
+spec fn is_within_limits(search: Search, found: [Pass]) -> Bool {
+  :elements(followed) = search.sky.orbit else return true
+  followed.can_serve(search.from, search.to)
+    and every pass in found { followed.stays_aloft(pass.rise - 1, pass.set + 1) }
+}
+
 fn run(given: Options) {
   claim if not given.replace { io.remove never called }
   claim never uses files except [files.read, card_folder.save]
@@ -101,6 +126,20 @@ fn run(given: Options) {
       and identical(search.sky.station.place.latitude, given.latitude)
       and identical(search.sky.station.place.longitude, given.longitude)
       and identical(search.sky.declination, given.declination)
+  }
+
+  // A set is the one that was chosen from the file that was named, for this satellite and start.
+  claim before Search.find_passes(search) {
+    if search.sky.orbit is :elements(followed) { was_chosen(followed.set, given) }
+  }
+
+  // Nothing is saved or listed beyond a set's limits.
+  claim before card_folder.save(_, search, found, _) { is_within_limits(search, found) }
+  claim before Search.listing(search, found) { is_within_limits(search, found) }
+
+  // A refusal prints no list, and neither removes a file nor saves one.
+  claim if fails Failure.bad_input(_) {
+    io.write_stdout never called and io.remove never called and io.save never called
   }
 
   // The cards go in the folder that was named, and only replace others if that was asked for.

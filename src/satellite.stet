@@ -12,6 +12,7 @@ const longest_period_minutes = 225.0
 const lowest_km = 100.0
 
 pub type Satellite { pub readonly set: ElementSet, model: sgp4.Model }
+  claim identical(@model, sgp4.Model(@set))
 
 pub type Refusal = too_slow | too_far_from_epoch | come_down(second: Int)
 
