@@ -1,9 +1,10 @@
 # passcards
 
 Makes pointing cards for following a satellite with a hand-turned antenna. Give it a circular
-orbit, a starting time, your location and your skyline. It lists every pass, and saves an SVG card
-for each one that stays above the skyline for long enough. A card has a compass disc with minute
-marks and the blocked stretches, a pointing table, and a small map of the ground below.
+orbit or a two-line element set, a starting time, your location and your skyline. It lists every
+pass, and saves an SVG card for each one that stays above the skyline for long enough. A card has a
+compass disc with minute marks and the blocked stretches, a pointing table, and a small map of the
+ground below.
 
 ## Running it
 
@@ -39,6 +40,56 @@ long table shrinks to fit too, however long the table is, so a very long one has
   you add `--replace`, which deletes the files that are named like cards.
 - It exits with 2 if it refuses what it was given, and with 3 if it couldn't write its output.
 
+## Following a real satellite
+Give `--tle FILE` in place of `--altitude`, `--inclination`, `--node` and `--phase`. The file has
+one or more sets, as downloaded, each with or without a name line. This one, examples/kipepeo.tle,
+is made up:
+
+    KIPEPEO-1
+    1 99001U 26001A   27006.53412763  .00002000  00000+0  45000-3 0  9997
+    2 99001  97.4123  91.2045 0013412 121.5530 238.7021 15.19431276 12348
+
+To follow it:
+
+    tmp/main --tle examples/kipepeo.tle --start 2027-01-07T18:00:00+03:00 --span 24h \
+      --latitude -1.2795 --longitude 36.8165 --height 1680 \
+      --skyline examples/nairobi-roof.csv --out cards --replace
+
+That prints:
+
+    KIPEPEO-1 (99001), elements of 2027-01-06T15:49:08+03:00.
+
+    Date        Rise      Set       Peak  Length  Clear  Blocked  Unbroken  Card
+    2027-01-07  23:19:46  23:31:18   62°   692 s  399 s    293 s     346 s  1
+    2027-01-08  00:57:06  01:01:07    1°   241 s    0 s    241 s       0 s  none
+    2027-01-08  11:11:48  11:23:08   46°   680 s  218 s    462 s     135 s  2
+    2027-01-08  12:48:15  12:53:56    3°   341 s    0 s    341 s       0 s  none
+
+    2 cards from 4 passes. A card needs 120 s clear without a break. Times are UTC+03:00.
+
+- If the file has several catalogue numbers, choose one with `--satellite`. It takes a whole name in
+  any capitals, or a number with or without its leading zeros, and has to match just one.
+- Of that number's sets, the one whose epoch is nearest `--start` serves the whole search. Ties go
+  to the later epoch, and then to the last in the file.
+- Each card has the satellite in its heading, and the epoch in its small print. A pass that rises
+  over 7 days from the epoch may be mistimed. Its card says so, and the list's last line counts such
+  passes, so download a newer set.
+- Damage to any set refuses the whole file, and you're told its line.
+- A run is refused if the period is 225 minutes or more, or if either end of the search is over 30
+  days from the epoch. It's also refused if the satellite has come down, which means that SGP4
+  fails or puts it under 100 km, between the epoch and either end of the search, or during a pass.
+
+**How accurate it is.** The satellite moves by near-Earth SGP4 (the 2006 revision, with WGS 72).
+- That meets the owner's two check positions, 3 and 10 days from their epochs, to the metre that
+  they were given to. It meets eight positions from the 2006 paper's tests to a centimetre, but
+  those were written down from memory. They're within a day of their epochs.
+- Lists and cards agree with a second SGP4 in Python, up to 30 days to either side. It has the same
+  author, so the two could share a mistake. No published SGP4 program was run beside them.
+- Nothing was checked against a real satellite in the sky, so it's unknown here how fast a set goes
+  stale. A low satellite can be mistimed within 7 days, and a set knows of no later manoeuvre.
+- The Earth turns evenly by UTC, with no wobble of its pole, and the air bends no signal. The errors
+  from that weren't measured.
+
 ## Measuring a skyline
 Turn clockwise once, starting anywhere, and write the compass bearing and the protractor's
 elevation of each corner in a CSV file. The skyline runs straight from each reading to the next,
@@ -63,15 +114,27 @@ The geometry says where the satellite is in each second, and whether that's belo
 only tested. Given its answers, these things are proved.
 
 **The search**
-- It's for the orbit, latitude, longitude and declination that you gave. That it uses your height
+- It's for the circle, latitude, longitude and declination that you gave. That it uses your height
   and your skyline file is only tested.
 - It covers just the time that you asked for, and finds every pass, once and in time order. Each is
   whole, from horizon to horizon, so neither midnight nor an end of the search cuts it.
 - It's refused as having no whole pass if, and only if, the satellite stays up for over 7 days
-  beyond one end.
+  beyond one end. A set's own limits are checked before that.
 - A pass's clear and blocked stretches match the sky in every second, and its clear and blocked
   seconds add up exactly to its length.
 - A pass is chosen for a card if, and only if, it stays clear for `--min-clear` without a break.
+
+**Element sets**
+- The search follows the set that was chosen, from the file that you named, and only after the
+  whole file was accepted. Reading its numbers and finding its faults are only tested.
+- A set is chosen if, and only if, just one catalogue number matches. It's that number's nearest to
+  `--start`, with ties settled as above. Whether a name or a number matches is only tested.
+- Nothing is listed or saved unless both ends of the search are within 30 days of the epoch, the
+  period passes its test, and the height passes its test in every second from the epoch to each end
+  and in every pass. Those two tests, of 225 minutes and of 100 km, are only tested.
+- A pass counts as one that may be mistimed if, and only if, it rises over 7 days from the epoch.
+  That the list and its card then say so is only tested.
+- SGP4 is only tested, and so is that a pass is the same whichever search finds it.
 
 **The skyline**
 - A second only counts as clear if the satellite is above the skyline at its compass bearing as
@@ -95,6 +158,8 @@ only tested. Given its answers, these things are proved.
 - These proofs stop before anything is turned into words or shapes.
 
 **Your files**
+- A run that refuses its files or its search prints no list, and neither removes a file nor saves
+  one. That it exits with 2 and makes no folder is only tested.
 - No file is removed unless you give `--replace`. Then it's only those whose names pass the test
   for a card's, and all before the first new card is saved.
 - No card is saved until every such file that was listed in the folder has been removed, so an
@@ -109,10 +174,12 @@ to aim by.
   at once.
 - They read skylines with columns in any order and any capitals, and rows that are too short or too
   long, and check that each number reaches its own column.
+- They change each byte of a set to every other value, and check that it's refused or gives the same
+  elements.
 - test/cross_check.py compares the list and each card's heading, table, skyline, tracks and
-  timeline with a separate model, on 127 random surveys. They go from 100 km to 1.5 million km
-  high, at any tilt, from pole to pole, with skylines that start anywhere. It needs Python 3.10 or
-  later.
+  timeline with a separate model, on 189 random surveys. The 127 circles go from 100 km to 1.5
+  million km high, at any tilt, from pole to pole, with skylines that start anywhere. The 62 sets are
+  round, oval or coming down. It needs Python 3.10 or later.
 - test/browser_check.py has Chromium check that every word and shape lies on the card, with tables
   of up to thousands of lines, the longest numbers and names in wide scripts. It prints each card
   too, and measures the sheet, the margins and the scale in the PDF. It's skipped if there's no
@@ -121,7 +188,7 @@ to aim by.
 
 **Checked as it runs** are the ranges of the options and of the readings.
 
-The orbit is an ideal circle, with no drag, drift or refraction, so it's for rehearsal. The map's
+A circle is ideal, with no drag, drift or refraction, so it's for rehearsal. The map's
 coasts were sketched by hand. A card can't know the browser's fonts, so it takes any character
 beyond ASCII to be about square. A long run of much wider ones in a name, such as Ǆ or ‱, can
 overrun the card's edge.

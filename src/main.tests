@@ -358,6 +358,28 @@ test "a named set gives its list and its cards" with scenarios {
   })
 }
 
+const example_set: Str = embed "../examples/kipepeo.tle"
+
+test "the README's set gives its list" with scenarios {
+  with_tool(() => {
+    write_file("nairobi.csv", nairobi_roof)
+    expect follow(example_set, "{first_evening} --skyline nairobi.csv") == CommandResult {
+      stdout: """
+        KIPEPEO-1 (99001), elements of 2027-01-06T15:49:08+03:00.
+
+        Date        Rise      Set       Peak  Length  Clear  Blocked  Unbroken  Card
+        2027-01-07  23:19:46  23:31:18   62°   692 s  399 s    293 s     346 s  1
+        2027-01-08  00:57:06  01:01:07    1°   241 s    0 s    241 s       0 s  none
+        2027-01-08  11:11:48  11:23:08   46°   680 s  218 s    462 s     135 s  2
+        2027-01-08  12:48:15  12:53:56    3°   341 s    0 s    341 s       0 s  none
+
+        2 cards from 4 passes. A card needs 120 s clear without a break. Times are UTC+03:00.
+
+        """,
+    }
+  })
+}
+
 test "a search that starts in the middle of a pass gives that pass the same card" with scenarios {
   sets = "{kipepeo}\n".replace("\n", "\r\n")
   with_tool(() => {
