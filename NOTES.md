@@ -1,17 +1,16 @@
 # Notes
 
 ## Open questions about the spec
-- **Which period has to be under 225 minutes?** A set's mean motion gives one, and SGP4 recovers
-  another from it, which can differ by several seconds. The set is refused if either is 225 minutes
-  or more. So 6.4 turns a day is always refused, and so is any set that standard SGP4 would treat as
-  deep space.
-- **Should a card's small print tell apart two sets with one epoch?** It gives the epoch to the
-  second, as the ticket asks, so cards from a set and from its correction name the same one.
+- **What should become of a pass that's under way as the roof opens or locks?** The ticket says that
+  the cards "keep to" the hours, but cutting a pass would break rules 3 and 10. So it's treated like
+  one at an end of the search: it's listed whole, and all of its clear time counts towards a card. A
+  pass that rises at 17:59:50 can thus get a card for time after 18:00. Should a card need its clear
+  stretch to be within the hours? That would change rule 1.
 
 ## Rules that must always hold
 1. A pass gets a card if, and only if, it stays above the skyline for the required time.
 2. Cards come in time order, and no pass is lost or appears twice.
-3. A pass is never cut in two, by midnight or by either end of the search.
+3. A pass is never cut in two, by midnight or by either end of the search or of its hours.
 4. A pass's clear and blocked seconds add up exactly to its length.
 5. When a card says that the satellite is clear, it isn't behind a building.
 6. If I aim where the card says, when it says, I'm aiming at the satellite.
@@ -19,11 +18,14 @@
 8. The same readings give the same list and the same cards, however the header is capitalised, and
    with or without a nameless row's last comma.
 9. No number in a skyline is ever read as another column's.
-10. From one element set, a pass has the same times and directions, whatever `--start` and `--span`
-    found it.
+10. From one element set, a pass has the same times and directions, whatever `--start`, `--span` and
+    `--hours` found it.
 11. A card comes from just the satellite and the set that it names, and never from a damaged file.
 12. With `--tle`, the satellite of rule 6 is where standard SGP4 puts it.
 13. A refusal exits with 2, prints no list, and leaves the cards' folder untouched.
+14. A pass's number in the list is the number on its saved card.
+15. Without `--hours`, every hour is searched, and neither the list nor a card mentions hours.
+16. A run that's refused without `--hours` is refused with it too.
 
 ## Other rules
 - The required time is one unbroken stretch. Two clear minutes on each side of a tower don't make
@@ -39,6 +41,10 @@
 - A clear stretch of exactly the required time earns a card. That time is 2 minutes by default.
 - A pass that's under way at the start or the end of the search is included whole, so a card can
   begin before `--start`.
+- With `--hours`, a pass is listed if one of its seconds is in both the search and the hours. So one
+  from 17:55 to 18:05 isn't listed for `08:00-18:00` if the search starts at 18:02.
+- `18:00-00:00` is the same hours as `18:00-24:00`, and `00:00-24:00` is the whole day. The list's
+  line gives each as it was typed.
 - If the satellite is still up 7 days beyond either end of the search, as a geostationary one is,
   the whole search is refused, even if it has other passes that are whole.
 - A pass of over 30 minutes has its marks further apart, so that there are at most 30. The card's
@@ -65,6 +71,9 @@
 - A catalogue number is shown with five characters, and its letter matches in either case.
 - A name finds a catalogue number, and then all of that number's sets count, whatever they're
   called. The list and the cards give the chosen set's own name, or none if it has none.
+- A set has two periods, its mean motion's and the one that SGP4 recovers. It's refused if either is
+  225 minutes or more.
+- A card's small print gives the epoch to the second, and doesn't tell apart two sets with one epoch.
 - The 7 days and the 30 days are measured from the exact epoch. Exactly 7 or 30 days isn't over.
 - Whether a satellite has come down is checked at each whole second. For a pass, that includes the
   seconds on each side of it that a card draws.
