@@ -1,5 +1,6 @@
 // The passes of one search, and the list of them that the command prints.
 import unicode
+import ./hours { Hours }
 import ./local_time { Zone }
 import ./passes { Pass, Required, Second }
 import ./satellite
@@ -9,8 +10,14 @@ import ./sky { Sky }
 // geostationary satellite never sets.
 pub const overrun_days = 7
 
-pub data Search { sky: Sky, zone: Zone, from: Second, to: Second, required: Required }
-  where from < to
+pub data Search {
+  sky: Sky,
+  zone: Zone,
+  from: Second,
+  to: Second,
+  hours: Hours? = none,
+  required: Required,
+} where from < to
 
 pub fn Search.find_passes(self) -> List<Pass> {
   // These say of the real sky and the search's own ends what `passes.find` says of any.
@@ -44,6 +51,23 @@ pub fn Search.find_passes(self) -> List<Pass> {
   passes.find(@from, @to, overrun_days * 86_400, second => @sky.sight_at(second))
 }
 
+// Returns the passes that have a second in both the search and its hours. None is cut short.
+pub fn Search.keep_to_hours(self, take found: List<Pass>) -> List<Pass> {
+  claim if @hours is none { result == found }
+  claim every pass in result { found.has(pass) }
+  claim if passes.is_in_order(found) { passes.is_in_order(result) }
+  claim if @hours is some(open) {
+    every pass in found {
+      result.has(pass) == any second in pass.rise..pass.set {
+        @from <= second < @to and open.include(@zone, second)
+      }
+    }
+  }
+
+  open = @hours else return found
+  found.filter(pass => open.overlap(@zone, max(pass.rise, @from), min(pass.set, @to)))
+}
+
 // Lists every pass, so that the students can see which ones just missed a card.
 pub fn Search.listing(self, found: [Pass]) -> Text {
   // Each pass gets one row, in order.
@@ -59,7 +83,7 @@ pub fn Search.listing(self, found: [Pass]) -> Text {
   }
 
   if found.is_empty() {
-    return "{@opening()}The satellite doesn't rise in that time.\n"
+    return "{@opening()}The satellite doesn't rise in that time.\n{@hours_line()}"
   }
 
   var rows: List<List<Text>> = [
@@ -81,7 +105,7 @@ pub fn Search.listing(self, found: [Pass]) -> Text {
   """
     {@opening()}{columns}
     {cards.with_noun("card", "cards")} from {found.size.with_noun("pass", "passes")}. A card needs {@required} s clear without a break. Times are {@zone.name()}.
-    {@warning(found)}
+    {@hours_line()}{@warning(found)}
     """
 }
 
@@ -89,6 +113,11 @@ pub fn Search.listing(self, found: [Pass]) -> Text {
 fn Search.opening(self) -> Text {
   :elements(followed) = @sky.orbit else return ""
   "{followed.title()}, elements of {followed.epoch_in(@zone)}.\n\n"
+}
+
+fn Search.hours_line(self) -> Text {
+  open = @hours else return ""
+  "Only {open.in_words()} each day was searched.\n"
 }
 
 fn Search.warning(self, found: [Pass]) -> Text {
