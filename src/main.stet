@@ -64,7 +64,7 @@ fn find_within_limits(search: Search) -> List<Pass> {
 
 spec fn was_found(search: Search, found: [Pass]) -> Bool {
   any Search.find_passes(searched) returned answer {
-    identical(searched, search) and answer == found
+    identical(searched, search) and search.keep_to_hours(answer) == found
   }
 }
 
@@ -116,6 +116,7 @@ fn run(given: Options) {
   claim before Search.find_passes(search) {
     search.from == given.start.second
       and search.to == given.start.second + given.span.seconds()
+      and search.hours == given.hours
       and search.required == given.min_clear.seconds()
       and search.zone == given.start.zone
   }
@@ -147,7 +148,7 @@ fn run(given: Options) {
     given.out is some(out) and identical(folder, out.path()) and may_replace == given.replace
   }
 
-  // The cards and the list are both of just the passes that it found.
+  // The cards and the list are both of just the passes that it found within the hours.
   claim before card_folder.save(_, search, found, _) { was_found(search, found) }
   claim before Search.listing(search, found) { was_found(search, found) }
   claim if succeeds and given.out is not none { card_folder.save returned _ }
@@ -156,7 +157,9 @@ fn run(given: Options) {
   }
 
   search = given.search(read_orbit(given), read_skyline(given.skyline.path(), given.skyline.text()))
-  found = find_within_limits(search)
+
+  // The hours come last, so that they can't hide a reason to refuse the run.
+  found = search.keep_to_hours(find_within_limits(search))
 
   if given.out is some(out) {
     card_folder.save(out.path(), search, found, given.replace) catch e {

@@ -1,6 +1,7 @@
 // The command line.
 import cli
 import ./earth
+import ./hours { Hours }
 import ./local_time { ZonedTime }
 import ./orbit { Circle, Orbit }
 import ./schedule { Search }
@@ -34,6 +35,8 @@ pub data Options {
   phase: Angle?,  // how far past that node the satellite is at the start (0 by default)
   start: ZonedTime,  // as in 2027-01-07T18:00:00+03:00, whose offset the cards use
   span: WholeSeconds = 24h,  // how long to search
+  // search only these hours of each day, in --start's offset. They may run overnight
+  hours: Hours?,
   latitude: Latitude,  // where you stand, with south negative
   longitude: EastOrWest,  // where you stand, with west negative
   height: Height = 0.0,  // your height above sea level
@@ -61,6 +64,7 @@ pub Options is cli.Cli {
   node as "--node DEGREES"
   phase as "--phase DEGREES"
   start as "--start TIME"
+  hours as "--hours HH:MM-HH:MM"
   latitude as "--latitude DEGREES"
   longitude as "--longitude DEGREES"
   height as "--height METRES"
@@ -95,6 +99,7 @@ pub fn Options.search(self, take orbit: Orbit, take outline: Skyline) -> Search 
     zone: @start.zone,
     from,
     to: from + @span.seconds(),
+    hours: @hours,
     required: @min_clear.seconds(),
   }
 }
