@@ -138,6 +138,11 @@ fn run(given: Options) {
   claim before card_folder.save(_, search, found, _) { is_within_limits(search, found) }
   claim before Search.listing(search, found) { is_within_limits(search, found) }
 
+  // Nor do the hours let a run off, when it's a pass outside them that breaks the limits.
+  claim if succeeds {
+    any Search.find_passes(search) returned all_day { is_within_limits(search, all_day) }
+  }
+
   // A refusal prints no list, and neither removes a file nor saves one.
   claim if fails Failure.bad_input(_) {
     io.write_stdout never called and io.remove never called and io.save never called
