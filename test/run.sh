@@ -31,3 +31,21 @@ test "$(head -n 1 listing)" = 'OBJECT 54321 (54321), elements of 2027-01-31T00:0
 far=$(awk '/^20/ && ($1 < "2027-01-24" || $1 >= "2027-02-07")' listing | wc -l)
 test "$far" -gt 100
 test "$(tail -n 1 listing)" = "Passes over 7 days from the epoch, which may be mistimed: $((far))."
+
+# With --hours, the same search keeps just the rows that reach into them, and renumbers their cards.
+"$PROGRAM" --tle all.tle --satellite 'object 54321' --start 2027-01-01T00:00:00Z --span 60d \
+  --latitude -1.2795 --longitude 36.8165 --skyline roof.csv --out cards --replace \
+  --hours 07:00-19:00 > by_day
+
+awk '/^20/ && $2 < "19:00:00" && $3 > "07:00:00" { $13 = $13 == "none" ? $13 : ++n; print }' \
+  listing > expected
+test "$(wc -l < expected)" -gt 50
+awk '/^20/ { $1 = $1; print }' by_day | cmp - expected
+
+# Each row's number is on its card, and there are no other cards.
+grep -v none expected | tr -d : > numbered
+total=$(($(wc -l < numbered)))
+test "$(ls cards | wc -l)" -eq "$total"
+while read -r date rise rest; do
+  grep -q ">Card ${rest##* } of $total<" "cards/pass-$date-$rise.svg"
+done < numbered
