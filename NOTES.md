@@ -6,6 +6,11 @@
   one at an end of the search: it's listed whole, and all of its clear time counts towards a card. A
   pass that rises at 17:59:50 can thus get a card for time after 18:00. Should a card need its clear
   stretch to be within the hours? That would change rule 1.
+- **May a pass exactly through the zenith be mended, though its list would change?** Its bearing flips
+  by 180°, and rounding picks which half of the skyline is checked in that second. So a reading of
+  90° may or may not break its clear time. On the equator, under an orbit with no tilt, a 90° mast at
+  bearing 180 was seen to break it, and one at 20 not to. Both should. It's left as it is, since the
+  ticket for `--hours` keeps every other list as it was.
 
 ## Rules that must always hold
 1. A pass gets a card if, and only if, it stays above the skyline for the required time.

@@ -99,8 +99,7 @@ def as_typed(rng, readings):
     return [header, *(row if row[2] or rng.random() < 0.5 else row[:2] for row in readings)]
 
 
-def check(job):
-    folder, survey, first_reading = job
+def run_program(folder, survey, first_reading, *more_options):
     readings = survey.readings[first_reading:] + survey.readings[:first_reading]
     with open(f"{folder}.csv", "w", encoding="utf-8", newline="") as file:
         csv.writer(file).writerows(as_typed(random.Random(folder), readings))
@@ -111,12 +110,16 @@ def check(job):
             file.write(survey.file())
         options.append(f"--tle={folder}.tle")
 
-    run = subprocess.run(
-        [os.environ["PROGRAM"], *options,
+    return subprocess.run(
+        [os.environ["PROGRAM"], *options, *more_options,
          "--start", survey.local(survey.start).isoformat(), "--span", f"{survey.span}s",
          "--min-clear", f"{survey.required}s", "--skyline", f"{folder}.csv", "--out", folder],
         capture_output=True, encoding="utf-8")
 
+
+def check(job):
+    folder, survey, _ = job
+    run = run_program(*job)
     passes = survey.passes()
     if words := survey.refusal(passes):
         assert run.returncode == 2 and words in run.stderr, (folder, run)
