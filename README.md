@@ -40,6 +40,19 @@ long table shrinks to fit too, however long the table is, so a very long one has
   you add `--replace`, which deletes the files that are named like cards.
 - It exits with 2 if it refuses what it was given, and with 3 if it couldn't write its output.
 
+## Keeping to the roof's hours
+Add `--hours 08:00-18:00` to search only those hours of each day, for a circle or an element set.
+`--start` and `--span` still say when the search begins and ends.
+
+- The hours are in the offset of `--start`. They include the first time, and stop just before the
+  second. If the second is the earlier, they run overnight, as in `19:30-06:15`.
+- Each time is HH:MM, from 00:00 to 23:59, and the second may also be 24:00. They can't be equal.
+- A pass at another time of day gets no row and no card. Cards are numbered from 1 with no gaps, and
+  every count is of just what's listed. The list says "Only 08:00 to 18:00 each day was searched."
+- A pass that's under way as the hours begin or end is kept whole, and all of its clear time counts.
+  So a card can run past 18:00.
+- A run that's refused without `--hours` is refused with it too.
+
 ## Following a real satellite
 Give `--tle FILE` in place of `--altitude`, `--inclination`, `--node` and `--phase`. The file has
 one or more sets, as downloaded, each with or without a name line. This one, examples/kipepeo.tle,
@@ -124,6 +137,14 @@ only tested. Given its answers, these things are proved.
   seconds add up exactly to its length.
 - A pass is chosen for a card if, and only if, it stays clear for `--min-clear` without a break.
 
+**The hours**
+- With `--hours`, a pass that was found is kept if, and only if, one of its seconds is in both the
+  search and those hours, by the offset of `--start`. It's kept unchanged, and in order. Without
+  `--hours`, every pass is kept. The list and the cards are both made from just the kept passes.
+- A run can't succeed if a pass outside the hours breaks a set's limits.
+- Reading the two times is only tested. So are the list's line about them, and that every other
+  refusal stays the same.
+
 **Element sets**
 - The search follows the set that was chosen, from the file that you named, and only after the
   whole file was accepted. Reading its numbers and finding its faults are only tested.
@@ -180,6 +201,8 @@ to aim by.
   timeline with a separate model, on 189 random surveys. The 127 circles go from 100 km to 1.5
   million km high, at any tilt, from pole to pole, with skylines that start anywhere. The 62 sets are
   round, oval or coming down. It needs Python 3.10 or later.
+- test/hours_check.py runs 151 more surveys with and without `--hours`. It checks the rows that are
+  kept against a plain model of the hours, and that a kept card differs only in its number and total.
 - test/browser_check.py has Chromium check that every word and shape lies on the card, with tables
   of up to thousands of lines, the longest numbers and names in wide scripts. It prints each card
   too, and measures the sheet, the margins and the scale in the PDF. It's skipped if there's no
