@@ -123,8 +123,9 @@ its last comma. Any other row with too few or too many cells is refused, and you
 The example in examples/ is made up, so measure your own.
 
 ## What's proved, and what's tested
-The geometry says where the satellite is in each second, and whether that's below the horizon. It's
-only tested. Given its answers, these things are proved.
+The geometry is only tested. It says where the satellite is in each second, what its compass bearing
+is after `--declination`, and whether it's below the horizon. Given those answers, these things are
+proved.
 
 **The search**
 - It's for the circle, latitude, longitude and declination that you gave. That it uses your height
@@ -133,26 +134,27 @@ only tested. Given its answers, these things are proved.
   whole, from horizon to horizon, so neither midnight nor an end of the search cuts it.
 - It's refused as having no whole pass if, and only if, the satellite stays up for over 7 days
   beyond one end. A set's own limits are checked before that.
-- A pass's clear and blocked stretches match the sky in every second, and its clear and blocked
-  seconds add up exactly to its length.
-- A pass is chosen for a card if, and only if, it stays clear for `--min-clear` without a break.
+- Each second of a pass is recorded as clear or blocked, just as the skyline's rules below judge it.
+  The clear and blocked seconds add up exactly to the pass's length.
+- A listed pass is chosen for a card if, and only if, it stays clear for `--min-clear` without a
+  break. That time may be partly or wholly outside the search and its hours.
 
 **The hours**
 - With `--hours`, a pass that was found is kept if, and only if, one of its seconds is in both the
   search and those hours, by the offset of `--start`. It's kept unchanged, and in order. Without
   `--hours`, every pass is kept. The list and the cards are both made from just the kept passes.
-- A run can't succeed if a pass outside the hours breaks a set's limits.
-- Reading the two times is only tested. So are the list's line about them, and that every other
-  refusal stays the same.
+- A pass that breaks a set's limits stops the run, even if it's outside the hours. That `--hours`
+  lifts no other refusal is only tested.
+- Reading the two times, and the list's line about them, are only tested.
 
 **Element sets**
 - The search follows the set that was chosen, from the file that you named, and only after the
   whole file was accepted. Reading its numbers and finding its faults are only tested.
 - A set is chosen if, and only if, just one catalogue number matches. It's that number's nearest to
   `--start`, with ties settled as above. Whether a name or a number matches is only tested.
-- Nothing is listed or saved unless both ends of the search are within 30 days of the epoch, the
-  period passes its test, and the height passes its test in every second from the epoch to each end
-  and in every pass. Those two tests, of 225 minutes and of 100 km, are only tested.
+- Nothing is listed or saved if either end of the search is over 30 days from the epoch.
+- The same goes if the period is too long, or if the satellite is too low in any second of a pass or
+  between the epoch and either end. That the limits are 225 minutes and 100 km is only tested.
 - A pass counts as one that may be mistimed if, and only if, it rises over 7 days from the epoch.
   That the list and its card then say so is only tested.
 - SGP4 is only tested, and so is that a pass is the same whichever search finds it.
@@ -160,13 +162,13 @@ only tested. Given its answers, these things are proved.
 **The skyline**
 - A second only counts as clear if the satellite is above the skyline at its compass bearing as
   that second begins.
-- If it's above the skyline then and a second later, it only counts as clear if a check for masts
-  and corners in between finds none. It's blocked for no other reason. The lookup of the corners
-  between two bearings skips none, but the rest of that check is only tested.
+- A second is also blocked if the satellite slips behind a mast or a corner and is out again by the
+  next. It's proved that no corner between two bearings is skipped. The rest of that is only tested.
+- A second is blocked for no other reason, so no good pass is turned down. That's only tested.
 - The skyline's corners are in clockwise order, once around. Between two of them, its height is
   between theirs, to a billionth of a degree. On a corner, it's at least as high as that corner.
-  That the corners are your file's readings, and that a bearing is turned into the right distance
-  from the first one, is only tested.
+- The rest of its shape is only tested: that the corners are your file's readings, that it runs
+  straight between them, and that each bearing is looked up at the right place on it.
 
 **The cards and the list**
 - A run with `--out` that succeeds has saved each chosen pass once, in time order, numbered from 1
@@ -181,10 +183,11 @@ only tested. Given its answers, these things are proved.
 **Your files**
 - A run that refuses its files or its search prints no list, and neither removes a file nor saves
   one. That it exits with 2 and makes no folder is only tested.
-- No file is removed unless you give `--replace`. Then it's only those whose names pass the test
-  for a card's, and all before the first new card is saved.
-- No card is saved until every such file that was listed in the folder has been removed, so an
-  earlier run's are never overwritten or mixed in. That test of a name is only tested.
+- No file is removed unless you give `--replace`. Then only files that are named like cards are
+  removed, all before the first new card is saved.
+- No card is saved until all the old cards that were found in the folder have been removed, so
+  they're never overwritten or mixed in.
+- Telling a card by its name is only tested, and so is that two runs at once take turns.
 
 **Only tested** is all that's printed and drawn, so it's tests that show that the picture is safe
 to aim by.
