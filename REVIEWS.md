@@ -65,3 +65,54 @@ satellite's set, and run SET with `--satellite KIPEPEO-1`.
 - **The two other known gaps are real, but unlikely to hurt.** On the equator, under an orbit with no
   tilt, a 90° mast at bearing 20 or 180 broke no pass through the zenith. A name of forty ‱ ran 86
   pixels past the card's edge.
+
+## 2027-01-07, a second review, at c30440f
+One minor bug was found, in reading a file of sets. This review looked where the first didn't. The
+code hasn't changed since, so that one's findings stand, and CIRCLE and SET mean the same here.
+
+**Tried**
+- 600 random sets, against another SGP4 that was written for this review. That was from memory, so
+  no published program has been compared yet. They had perigees from 105 km, any tilt, drag of
+  either sign, and epochs from 1957 to 2056, up to 30 days away. All 2,407 passes agreed to within a
+  second. The 39,494 table rows agreed too, as did the maps' ends, the 7-day warnings and the 50
+  refusals as "come down".
+- 400 random files with shared names and tied epochs, against a model of choosing a set. A file of
+  300,000 sets took under a second.
+- Land and sea on 1,194 maps, at 150 points each, mostly from places opposite a coast. None was
+  inside out.
+- The time labels on over 3,000 discs. Where marks crowd, one can lie nearer its neighbour's mark.
+  On the cards that were looked at, that's only a few degrees.
+- 3,000 runs with several extremes at once, such as the years 1 and 9998, the poles and absurd
+  elements. None panicked or drew a NaN. A pass of 147 days took 12 s.
+- Odd numbers, lengths of time and paths as options, and markup and control characters in names.
+  The example's skyline gave the same list from each of its 25 starting points.
+- Pipes and a folder's lock that stalled for over a minute, and killed runs. One that's killed as it
+  saves can leave a hidden `.saving~` file, which `--replace` keeps, but it left no half card.
+
+### Bugs
+**1. A file of sets that has lost its beginning is accepted, and what's left of a line becomes the
+satellite's name.** This is minor, since it needs sets with no name lines. Run SET with this file,
+which is two sets less their first 71 bytes, as after a careless copy and paste:
+
+     99001  97.4123  91.2045 0013412 121.5530 238.7021 15.19431276 12348
+    1 99001U 26001A   26360.53412763  .00002000  00000+0  45000-3 0  9999
+    2 99001  97.4123  80.4070 0013412 159.9466 193.6346 15.19221428 12344
+
+- Right: exit 2, naming line 1, as happens when 70 bytes are lost. The README says that "damage to
+  any set refuses the whole file", and rule 11 in NOTES.md that a card is never from a damaged file.
+- Seen: exit 0, and the old cards are replaced. The list and both new cards call the satellite
+  "99001 97.4123 91.2045 0013412 121.5530 238.7021 15.19431276 12348 (99001)". They follow the set
+  that's 11 days older than the damaged one, though they do say that it may be mistimed.
+- Of the 68 places to cut within that line, 66 are accepted. Its last few digits could be a real
+  name, but not 68 columns of elements.
+
+### For the owner to decide
+- **A decimal comma in a nameless row moves its numbers to other columns** (rule 9). Under
+  `bearing,elevation,name`, give CIRCLE the rows `0,4`, `240,4`, `240,5,50`, `290,5,50` and `291,4`,
+  where 240.5 and 290.5 are meant. A 50° tower becomes a 5° one that's called "50", and the first
+  card says "clear for 582 s". With points, it's blocked for 87 s in the middle. The rows are valid
+  as they stand. Should a name that's just a number be refused?
+- **A skyline that's cut short is mostly accepted,** at 225 of the example's 341 lengths. Its first
+  263 bytes end in `262,3`, and lose the Water tank and the Halls. CIRCLE's first card then says
+  "clear for 526 s" through both, in place of 249 s. The program can't tell that from a short
+  survey. Should the list say how many readings were used, or warn of a wide gap between two?
