@@ -234,6 +234,44 @@ test "any other short row is refused, with its line" with scenarios {
   })
 }
 
+test "ditto marks are refused, and don't swallow the readings between them" with scenarios {
+  (skyline, line) = each(
+    (
+      "bearing,elevation,name\n0,4,\n22,5,\n22,8,Hall\n51,8,\"\n51,4,\n240,4,\n240,50,Tower\n290,50,\"\n290,4,\n",
+      5,
+    ),
+    (
+      "bearing,elevation,name,tool\n0,4,,protractor\n22,5,,\"\n240,4,,\n240,50,Tower,\n290,50,,\"\n290,4,,\n",
+      3,
+    ),
+  )
+  with_tool(() => {
+    expect refusal_of(skyline)
+      == "passcards: roof.csv: a quote mark (\") on line {line} opens a cell that doesn't end on that line. Keep each cell on one line, and write out what a ditto mark stands for\n"
+  })
+}
+
+test "a name may be quoted within its line, and may have digits" with scenarios {
+  with_tool(() => {
+    write_file(
+      "roof.csv",
+      "bearing,elevation,name\n0,4\n240,4,5B\n240.5,50,\"Tower, \"\"old\"\"\"\n290.5,50,Block 5\n291,4\n",
+    )
+    expect run_command("{from_the_roof} {polar_orbit} --span 24h --out cards") == CommandResult {
+      stdout: """
+        Date        Rise      Set          Peak  Length  Clear  Blocked  Unbroken  Card
+        2027-01-07  23:53:51  00:05:33+1d   37°   702 s  495 s    207 s     261 s  1
+        2027-01-08  10:19:23  10:27:21       6°   478 s  265 s    213 s     265 s  2
+        2027-01-08  11:51:55  12:03:35      35°   700 s  480 s    220 s     273 s  3
+        2027-01-08  22:16:18  22:23:50       5°   452 s  212 s    240 s     212 s  4
+
+        4 cards from 4 passes. A card needs 120 s clear without a break. Times are UTC+03:00.
+
+        """,
+    }
+  })
+}
+
 test "cards are numbered in time order" with scenarios {
   with_tool(() => {
     expect run_command("{overhead} --out cards").exit_code == 0
