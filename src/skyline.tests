@@ -229,6 +229,26 @@ test "rows with no last comma keep their lines, among blank lines and names of s
     .contains("line 9")
 }
 
+// What someone may type where words go.
+const whole_cells = ["", "Hall", `"Hall, ""old"""`, `""`]
+const broken_cells = [`"`, `"Hall ""A""`, `Hall"`, "\"\r15,5,\""]
+
+test "every reading is used, or the file is refused at the first line with half a cell" {
+  cells =
+    List.filled_by(3, _ => if each(true, false) { each(whole_cells) } else { each(broken_cells) })
+  (text, first_line) = each(
+    ("bearing,elevation,name\n10,1,{cells[0]}\n20,2,{cells[1]}\n30,3,{cells[2]}", 2),
+    ("note,bearing,elevation\r\n\r\n{cells[0]},10,1\r\n{cells[1]},20,2\r\n{cells[2]},30,3\r\n", 3),
+    ("\u{feff}{cells[0]},bearing,elevation\n{cells[1]},10,1\n{cells[2]},20,2\n,30,3\n", 1),
+  )
+
+  if cells.find_where(cell => broken_cells.has(cell)) is some(at) {
+    expect complaint(text).contains("on line {first_line + at}")
+  } else {
+    expect parse(text).corners.map(corner => corner.elevation) == [1.0, 2.0, 3.0, 1.0]
+  }
+}
+
 test "a last column that isn't the name can't be left off" {
   header = each("bearing,elevation,note", "name,bearing,elevation", "bearing,elevation,")
   expect parse("{header}\n10,5") fails csv.ParseError { line: 2, kind: :wrong_cell_count }
