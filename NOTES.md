@@ -31,6 +31,7 @@
 14. A pass's number in the list is the number on its saved card.
 15. Without `--hours`, every hour is searched, and neither the list nor a card mentions hours.
 16. A run that's refused without `--hours` is refused with it too.
+17. Every reading in a skyline is used, or the file is refused.
 
 ## Other rules
 - The required time is one unbroken stretch. Two clear minutes on each side of a tower don't make

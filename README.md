@@ -120,6 +120,9 @@ A file that has one of them twice is refused. Other columns are ignored, even if
 heading. Where name is the last column and there are no others, a row with no name can leave off
 its last comma. Any other row with too few or too many cells is refused, and you're told its line.
 
+A cell may be quoted, as in `"Hall, east"`, but it has to end on the line where it begins, even if
+it's a heading. So a ditto mark (`"`) is refused, with its line.
+
 The example in examples/ is made up, so measure your own.
 
 ## What's proved, and what's tested

@@ -247,7 +247,7 @@ test "ditto marks are refused, and don't swallow the readings between them" with
   )
   with_tool(() => {
     expect refusal_of(skyline)
-      == "passcards: roof.csv: a quote mark (\") on line {line} opens a cell that doesn't end on that line. Keep each cell on one line, and write out what a ditto mark stands for\n"
+      == "passcards: roof.csv: a quote mark on line {line} opens a cell that doesn't end on that line. Keep each cell on one line, and write out what a ditto mark stands for\n"
   })
 }
 

@@ -28,13 +28,14 @@ spec fn goes_clockwise(corners: [Corner]) -> Bool {
   }
 }
 
-pub type Problem = no_readings | not_clockwise(line: Int)
+pub type Problem = no_readings | not_clockwise(line: Int) | open_cell(line: Int)
 
 Problem is Shown {
   fn text(self) -> LogLine {
     match self {
       :no_readings => "there are no readings"
       :not_clockwise(line) => "the readings have to go clockwise, once around, but by line {line} they've passed the first one"
+      :open_cell(line) => "a quote mark on line {line} opens a cell that doesn't end on that line. Keep each cell on one line, and write out what a ditto mark stands for"
     }
   }
 }
@@ -42,6 +43,7 @@ Problem is Shown {
 // Readings aren't sorted, because their order says which side of a wall is the high one, and
 // because a bearing that's out of order is most likely a slip.
 pub fn parse(text: Str) -> Skyline {
+  check_each_line_is_a_row(text)
   options = csv.RecordOptions { allow_missing: ["name"], trim_cells: true }
   whole_rows = with_last_commas(without_repeated_headings(text))
   var reader = csv.named_reader(whole_rows, ',')
@@ -68,8 +70,19 @@ pub fn parse(text: Str) -> Skyline {
   Skyline { first_bearing: first.bearing, corners }
 }
 
+// CSV lets a quoted cell run over several lines, and it would swallow the readings on them. A lone
+// CR counts as a line's end here. Outside quotes, the reader refuses one.
+fn check_each_line_is_a_row(text: Str) {
+  for at, line in text.lines() {
+    _ = csv.rows(line.cut('\r').0, ',') catch e {
+      if e.kind == :unclosed_quote { fail Problem.open_cell(at + 1) }
+      fail csv.ParseError { ..e, line: at + 1 }
+    }
+  }
+}
+
 // The reader refuses a heading that's repeated, so an ignored one is told apart by a number. It
-// keeps its words and its line breaks, so that a refusal can still quote it and count lines.
+// keeps its words, so that a refusal can still quote it.
 fn without_repeated_headings(text: Str) -> Text {
   var reader = csv.reader(text, ','), seen = Set<Text>(), changes = List<csv.Change>()
   if not reader.next() { return text }

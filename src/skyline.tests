@@ -140,7 +140,7 @@ test "columns are found in any order and any capitals, and others are ignored" (
 
 test "other columns are ignored even if they share a heading" (typings: [Typing; 6]) {
   var rows = typed_survey(typings)
-  heading = each("note", "", " ", "\"two\nlines\"")
+  heading = each("note", "", " ", "\"two, words\"")
   for edit cell in rows[0] {
     if survey[3..].any(column => column.0 == cell) { cell = heading }
   }
@@ -149,7 +149,8 @@ test "other columns are ignored even if they share a heading" (typings: [Typing;
 }
 
 test "with repeated headings, a refusal still has its line, and quotes a misspelled one" {
-  expect complaint("bearing,elevation,\"a\nb\",\"a\nb\"\n0,91,,").ends_with("on line 4")
+  expect complaint("\nbearing,elevation,\"a,b\",\"a,b\"\n\n0,91,,").ends_with("on line 4")
+  expect parse("bearing,elevation,\"a\nb\",\"a\nb\"\n0,91,,") fails Problem.open_cell(1)
   expect complaint("bearng,elevation,note,note,note (4)\n0,5,,,").contains("'bearng'")
 }
 
@@ -219,8 +220,8 @@ test "a distance is never read as a forgotten elevation" {
   }
 }
 
-test "rows with no last comma keep their lines, among blank lines and names of several lines" {
-  start = "\u{feff}\nbearing,elevation,Name\n\n10,5\n20,5,\"Hall,\neast\"\n\n30,\"6\"\n"
+test "rows with no last comma keep their lines, among blank lines and quoted names" {
+  start = "\u{feff}\nbearing,elevation,Name\n\n10,5\n20,5,\"Hall, east\"\n\n\n30,\"6\"\n"
   ending = each("\n", "\r\n")
   typed = start.replace("\n", ending)
   expect parse("{typed}40,7{each("", ending)}").corners.map(corner => corner.elevation)
