@@ -251,6 +251,13 @@ test "ditto marks are refused, and don't swallow the readings between them" with
   })
 }
 
+test "a decimal comma is refused, and doesn't turn an elevation into a name" with scenarios {
+  with_tool(() => {
+    expect refusal_of("bearing,elevation,name\n0,4\n240,4\n240,5,50\n290,5,50\n291,4\n")
+      == "passcards: roof.csv: name: can't be just a number, so write decimals with a point (240.5, not 240,5) or add a word to the name, on line 4\n"
+  })
+}
+
 test "a name may be quoted within its line, and may have digits" with scenarios {
   with_tool(() => {
     write_file(
