@@ -220,6 +220,36 @@ test "a distance is never read as a forgotten elevation" {
   }
 }
 
+test "a row with a decimal comma is refused, in any order of columns, with or without its name" {
+  (bearing, elevation) = (each("240", "240.5", "240,5"), each("50", "50.25", "50,25", "0,0"))
+  if not (bearing + elevation).has(',') { return }
+
+  order = each([0, 1, 2], [0, 2, 1], [1, 0, 2], [1, 2, 0], [2, 0, 1], [2, 1, 0])
+  cells: List<Text?> = [
+    bearing,
+    elevation,
+    if each(true, false) { each("", "Tower") } else { none },
+  ]
+  rows = [order.map(at => copy survey[at].0), order.filter_map(at => copy cells[at])]
+  expect complaint(file_of(rows)).ends_with("on line 2")
+}
+
+test "a name is refused just if it's a number, however it's quoted or spaced" {
+  is_number = each(true, false)
+  name = if is_number {
+    each("0", "50", "007", "50.25", "50.", ".5", "99999999999999999999999")
+  } else {
+    each("Block 5", "5B", "5 5", "1.2.3", ".", "-5", "1e5", "NaN")
+  }
+
+  text = "bearing,elevation,name\n0,4,{each(name, " {name}\t", "\"{name}\"", "\" {name} \"")}"
+  if is_number {
+    expect complaint(text).ends_with("on line 2")
+  } else {
+    expect parse(text).name_at(90.0) == name
+  }
+}
+
 test "rows with no last comma keep their lines, among blank lines and quoted names" {
   start = "\u{feff}\nbearing,elevation,Name\n\n10,5\n20,5,\"Hall, east\"\n\n\n30,\"6\"\n"
   ending = each("\n", "\r\n")
