@@ -123,6 +123,10 @@ its last comma. Any other row with too few or too many cells is refused, and you
 A cell may be quoted, as in `"Hall, east"`, but it has to end on the line where it begins, even if
 it's a heading. So a ditto mark (`"`) is refused, with its line.
 
+Write decimals with a point. A name that's only digits, with or without one point, is refused, since
+that's what a decimal comma leaves, as in `240,5,50`. `Block 5` and `5B` are names. A decimal comma
+can still go unnoticed in a file with other columns, if its row also leaves off a cell.
+
 The example in examples/ is made up, so measure your own.
 
 ## What's proved, and what's tested

@@ -88,7 +88,13 @@ test "the longest range keeps off the elevation" {
 }
 
 test "any name stays inside the table, and none of it is lost" (runs: List<(u8, u8)>) {
-  name = name_from(runs)
+  // A skyline refuses a name that's just a number.
+  var name = name_from(runs)
+  digits = name.trim().replace(".", "")
+  if digits != "" and digits.bytes.all(byte => byte.is_digit()) and name.count(".") <= 1 {
+    name += "B"
+  }
+
   sky = equatorial_sky("0,90,\"{name.replace("\"", "\"\"")}\"")
   pass = pass_at_zero(sky)
   zone = Zone { offset: 0 }

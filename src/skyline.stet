@@ -5,8 +5,18 @@ import ./earth { Look }
 type Bearing = F64 where 0.0 <= it <= 360.0, "has to be from 0 to 360"
 type Elevation = F64 where 0.0 <= it <= 90.0, "has to be from 0 to 90"
 
+// A decimal comma splits a number into two cells, which can push a number into the name's column.
+type Name = Text
+  where not is_number(it),
+    "can't be just a number, so write decimals with a point (240.5, not 240,5) or add a word to the name"
+
+fn is_number(text: Str) -> Bool {
+  digits = text.bytes.count(byte => byte.is_digit())
+  digits > 0 and text.size == digits + if text.has('.') { 1 } else { 0 }
+}
+
 // A row of the file. The name is of what stands between this reading and the next.
-data Reading { bearing: Bearing, elevation: Elevation, name: Text? }
+data Reading { bearing: Bearing, elevation: Elevation, name: Name? }
 Reading is csv.Csv
 
 // How far clockwise a bearing is from the first reading, in degrees.

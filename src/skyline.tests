@@ -235,15 +235,15 @@ test "a row with a decimal comma is refused, in any order of columns, with or wi
 }
 
 test "a name is refused just if it's a number, however it's quoted or spaced" {
-  is_number = each(true, false)
-  name = if is_number {
+  is_refused = each(true, false)
+  name = if is_refused {
     each("0", "50", "007", "50.25", "50.", ".5", "99999999999999999999999")
   } else {
     each("Block 5", "5B", "5 5", "1.2.3", ".", "-5", "1e5", "NaN")
   }
 
   text = "bearing,elevation,name\n0,4,{each(name, " {name}\t", "\"{name}\"", "\" {name} \"")}"
-  if is_number {
+  if is_refused {
     expect complaint(text).ends_with("on line 2")
   } else {
     expect parse(text).name_at(90.0) == name
