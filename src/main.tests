@@ -540,6 +540,21 @@ test "a set that's refused leaves no list, and no change to the folder" with sce
   })
 }
 
+test "a file of sets that has lost its beginning is refused" with scenarios {
+  sets = """
+     99001  97.4123  91.2045 0013412 121.5530 238.7021 15.19431276 12348
+    1 99001U 26001A   26360.53412763  .00002000  00000+0  45000-3 0  9999
+    2 99001  97.4123  80.4070 0013412 159.9466 193.6346 15.19221428 12344
+
+    """
+  with_tool(() => {
+    expect follow(sets, first_evening) == CommandResult {
+      exit_code: 2,
+      stderr: "passcards: orbit.tle: line 1: it's the end of a set whose beginning is lost or damaged, so copy or download the file again\n",
+    }
+  })
+}
+
 // By test/sgp4_model.py, it goes under 100 km at 00:32:54, over this place.
 test "a satellite that comes down during a pass is refused, though the search ends first"
     with scenarios {
