@@ -126,3 +126,28 @@ test "no change to one byte gives other elements" {
 test "a file that's cut short inside a set is refused" {
   for size in 1..vanguard.size - 1 { expect complaint(twiga + vanguard[..size]) != "accepted" }
 }
+
+// The mean motion's point is 15 columns from the end. Vanguard's line has no blank after it.
+test "what's left of a second line refuses the file at that line, wherever it stands" {
+  second = each(kipepeo, vanguard, edited(kipepeo, " 1234", "     ")).lines()[1]
+  (label, ending) = (each("", "0 "), each("\n", "   \r\n"))
+  (above, below) = (each("", "NAME\n", twiga), each("", twiga, "TWIGA\n{twiga}"))
+  for lost in 0..=second.size - 15 {
+    expect complaint("{above}{label}{second[lost..]}{ending}{below}")
+      .starts_with("line {above.count("\n") + 1}: ")
+  }
+}
+
+test "a long name, or one that only nearly ends as a second line does, is still a name" {
+  name = each(
+    "KIPEPEO-1, THE FIRST SATELLITE THAT THE STUDENTS BUILT, AND ITS LAUNCH ADAPTER",
+    "19431276 12348",
+    "15,19431276 12348",
+    "15.1943127  12348",
+    "15.19431276 1234",
+    "15.19431276 123488",
+    "15.19431276 1234B",
+    "Ngöng 431276 123",
+  )
+  expect only_set("{each("", "0 ")}{name}{each("", " ")}\n{kipepeo}").name == name
+}
