@@ -71,7 +71,7 @@
   and a day that the epoch's year doesn't have, such as day 0. An orbit that's inside the Earth
   isn't damage, so it only matters if it's chosen, and then the satellite has "come down".
 - A line that begins with `1 ` or `2 ` is a name only if it's at most 24 characters long and no
-  catalogue number comes next. After `0 `, anything is a name.
+  catalogue number comes next. After `0 `, anything is a name, unless it ends as a second line does.
 - A file of sets is UTF-8, and a byte-order mark is ignored. A control character in a name is shown
   as �.
 - A catalogue number is shown with five characters, and its letter matches in either case.

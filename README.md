@@ -87,7 +87,9 @@ That prints:
 - Each card has the satellite in its heading, and the epoch in its small print. A pass that rises
   over 7 days from the epoch may be mistimed. Its card says so, and the list's last line counts such
   passes, so download a newer set.
-- Damage to any set refuses the whole file, and you're told its line.
+- Damage to any set refuses the whole file, and you're told its line. That includes a scrap that
+  ends as a second line does, in a point, eight digits and six more digits or blanks. But a shorter
+  scrap, a damaged name or two swapped digits can go unnoticed.
 - A run is refused if the period is 225 minutes or more, or if either end of the search is over 30
   days from the epoch. It's also refused if the satellite has come down, which means that SGP4
   fails or puts it under 100 km, between the epoch and either end of the search, or during a pass.

@@ -44,6 +44,7 @@ pub type Fault =
   | not_utf8
   | not_ascii
   | no_first_line
+  | no_beginning
   | missing_after(line: Int)
   | wrong_length(Int)
   | wrong_checksum
@@ -61,6 +62,7 @@ pub Problem is Shown {
       :not_utf8 => "it isn't UTF-8"
       :not_ascii => "it has a character that isn't ASCII"
       :no_first_line => "it's a set's second line, and the first is missing"
+      :no_beginning => "it's the end of a set whose beginning is lost or damaged, so copy or download the file again"
       :missing_after(previous) => "a line of elements is missing here, after line {previous}"
       :wrong_length(length) => "it has {length} columns, and needs {line_length}"
       :wrong_checksum => "the checksum is wrong"
@@ -108,19 +110,28 @@ fn filled_lines(file: [u8]) -> List<Line> {
   lines
 }
 
-type Kind = name | first | second
+// A scrap is a second line whose beginning is lost or damaged.
+type Kind = name | first | second | scrap
 
 // What's left of a line of elements mustn't pass for the name of the set after it.
 fn Line.kind(self) -> Kind {
-  (label, some(rest)) = @text.cut(' ') else return :name
-  could_be_name =
-    @text.char_count() <= longest_standard_name and catalogue_number(rest.first_bytes(5)) is none
-  if could_be_name { return :name }
+  (label, rest) = @text.cut(' ')
+  could_be_elements = rest is some(fields)
+    and (@text.char_count() > longest_standard_name
+      or catalogue_number(fields.first_bytes(5)) is not none)
   match label {
-    "1" => :first
-    "2" => :second
-    else => :name
+    "1" if could_be_elements => :first
+    "2" if could_be_elements => :second
+    else => if @ends_like_second_line() { :scrap } else { :name }
   }
+}
+
+// That's in the mean motion's point and decimals, the revolution number and the checksum.
+fn Line.ends_like_second_line(self) -> Bool {
+  (_, some(end)) = @text.bytes.cut_last('.') else return false
+  end.size == 14
+    and end[..8].all(byte => byte.is_digit())
+    and end[8..].all(byte => byte.is_digit() or byte == ' ')
 }
 
 fn Line.name(self) -> Text? {
@@ -145,6 +156,7 @@ fn checked_line(lines: [Line], at: Int, kind: Kind) -> Line {
   }
 
   line = lines[at]
+  if line.kind() == :scrap { fail line.problem(:no_beginning) }
   if line.kind() == :second and kind == :first { fail line.problem(:no_first_line) }
   if line.kind() != kind { fail line.problem(:missing_after(lines[at - 1].place)) }
   if not line.text.is_ascii() { fail line.problem(:not_ascii) }
