@@ -403,6 +403,15 @@ test "a named set gives its list and its cards" with scenarios {
   })
 }
 
+test "two joined downloads, each with a byte-order mark, give what they do alone" with scenarios {
+  (first, second, wanted) =
+    each(("TWIGA\n{twiga}", "KIPEPEO-1\n{kipepeo}", "KIPEPEO-1"), ("{twiga}", "{kipepeo}", "99001"))
+  with_tool(() => {
+    joined = follow("\u{feff}{first}\u{feff}{second}", "{first_evening} --satellite {wanted}")
+    expect joined.exit_code == 0 and joined == follow(second, "{first_evening} --replace")
+  })
+}
+
 const example_set: Str = embed "../examples/kipepeo.tle"
 
 test "the README's set gives its list" with scenarios {
