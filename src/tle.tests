@@ -37,6 +37,23 @@ test "a file is read as it's downloaded" {
     == ["99001 KIPEPEO-1", "A0002 none", "00005 Vanguard 1"]
 }
 
+// These make good files and damaged ones, and both have to stay as they are.
+const pieces = [kipepeo, twiga, "TWIGA\n", "0 2 FAST\r\n", "\n", " \r\n", "2 99001\n", "\r"]
+type Piece = Int where 0 <= it < 8
+
+test "byte-order marks at the starts of lines never change what a file gives" (
+  chosen: List<Piece>,
+  marked_lines: List<u8>,
+) {
+  plain = chosen.map(at => pieces[at]).join("")
+  var lines = plain.split('\n').map(line => copy line)
+  for at in marked_lines { lines[Int(at) % lines.size].insert(0, "\u{feff}") }
+
+  marked = lines.join("\n")
+  expect complaint(marked) == complaint(plain)
+  if complaint(plain) == "accepted" { expect parse(marked) == parse(plain) }
+}
+
 test "a name may begin with a digit, and can't steer a terminal" {
   (line, name) = each(
     ("1KUNS-PF", "1KUNS-PF"),
