@@ -32,6 +32,7 @@
 15. Without `--hours`, every hour is searched, and neither the list nor a card mentions hours.
 16. A run that's refused without `--hours` is refused with it too.
 17. Every reading in a skyline is used, or the file is refused.
+18. A byte-order mark at the start of a line never changes what a file of sets gives.
 
 ## Other rules
 - The required time is one unbroken stretch. Two clear minutes on each side of a tower don't make
@@ -72,8 +73,7 @@
   isn't damage, so it only matters if it's chosen, and then the satellite has "come down".
 - A line that begins with `1 ` or `2 ` is a name only if it's at most 24 characters long and no
   catalogue number comes next. After `0 `, anything is a name, unless it ends as a second line does.
-- A file of sets is UTF-8, and a byte-order mark is ignored. A control character in a name is shown
-  as �.
+- A file of sets is UTF-8. A control character in a name is shown as �.
 - A catalogue number is shown with five characters, and its letter matches in either case.
 - A name finds a catalogue number, and then all of that number's sets count, whatever they're
   called. The list and the cards give the chosen set's own name, or none if it has none.

@@ -87,6 +87,7 @@ That prints:
 - Each card has the satellite in its heading, and the epoch in its small print. A pass that rises
   over 7 days from the epoch may be mistimed. Its card says so, and the list's last line counts such
   passes, so download a newer set.
+- Downloads can be joined into one file. A byte-order mark at the start of any line is ignored.
 - Damage to any set refuses the whole file, and you're told its line. That includes a scrap that
   ends as a second line does, in a point, eight digits and six more digits or blanks. But a shorter
   scrap, a damaged name or two swapped digits can go unnoticed.

@@ -4,6 +4,7 @@ import time
 
 const line_length = 69
 const longest_standard_name = 24
+const byte_order_mark = "\u{feff}"
 
 // Angles are in degrees. Only `parse` makes one, so it's always from a file with no fault.
 pub type ElementSet {
@@ -100,8 +101,11 @@ pub fn parse(file: [u8]) -> List<ElementSet> {
 
 fn filled_lines(file: [u8]) -> List<Line> {
   var lines = List<Line>()
-  for at, bytes in (file.strip_prefix("\u{feff}") else file).split('\n').list() {
-    text = bytes.utf8() else fail Problem.damaged(at + 1, :not_utf8)
+  for at, bytes in file.split('\n').list() {
+    var text: Str = bytes.utf8() else fail Problem.damaged(at + 1, :not_utf8)
+
+    // Each download that was joined into the file may have brought one, even if it was empty.
+    while text.strip_prefix(byte_order_mark) is some(rest) { text = rest }
     if not text.is_blank() {
       lines.push(Line { place: at + 1, text: text.replace("\r", "").trim_end() })
     }
