@@ -62,6 +62,27 @@ test "a mast that's passed between two seconds breaks the clear time" with scena
   })
 }
 
+// Each of its four passes rises due east, crosses the zenith and sets due west.
+const westward = "--altitude 550 --inclination 180 --start 2027-01-07T00:00:00Z --span 6h --latitude 0 --longitude 0 --skyline roof.csv --out cards"
+
+test "every pass that sets along a wall's edge is blocked by it" with scenarios {
+  with_tool(() => {
+    write_file("roof.csv", "bearing,elevation,name\n270,0,\n270,40,Wall\n290,40,Wall\n290,0,\n")
+    expect run_command(westward) == CommandResult {
+      stdout: """
+        Date        Rise      Set       Peak  Length  Clear  Blocked  Unbroken  Card
+        2027-01-07  00:57:28  01:08:55   90°   687 s  421 s    266 s     421 s  1
+        2027-01-07  02:27:09  02:38:36   90°   687 s  420 s    267 s     420 s  2
+        2027-01-07  03:56:50  04:08:17   90°   687 s  420 s    267 s     420 s  3
+        2027-01-07  05:26:30  05:37:57   90°   687 s  421 s    266 s     421 s  4
+
+        4 cards from 4 passes. A card needs 120 s clear without a break. Times are UTC.
+
+        """,
+    }
+  })
+}
+
 test "a satellite may never rise, or never set" with scenarios {
   with_tool(() => {
     expect run_command("{overhead} --latitude 60")
