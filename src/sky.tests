@@ -75,3 +75,45 @@ test "a mast blocks just the second in which it hides the satellite, however thi
   expect (sky.sight_at(second) == :blocked) == is_taller
   expect sky.sight_at(second - 1) == :clear and sky.sight_at(second + 1) == :clear
 }
+
+// Returns a skyline of these readings, in a survey that begins at any of them.
+fn surveyed(readings: [(F64, F64, Str)], start: u8) -> Skyline {
+  rows = readings
+    .sorted_by(reading => reading.0.floor_mod(360.0))
+    .map(((bearing, up, name)) => "{bearing.floor_mod(360.0)},{up},{name}\n")
+  cut = Int(start) % rows.size
+  equatorial_sky((rows[cut..] + rows[..cut]).join("")).skyline
+}
+
+type Lap = Int where 0 <= it < 20
+
+test "a track within a millionth of a degree of a wall's edge is behind it, and no further off" (
+  declination: Degrees,
+  lap: Lap,
+  start: u8,
+) {
+  // The satellite sets due east, which the compass may show as north.
+  compass = F64(each(declination, 90))
+  (side, width, gap) = (each(-1.0, 1.0), each(0.0, 20.0), each(0.0, 1e-9, 1e-6, 1.01e-6))
+  (near, far) = (90.0 - compass + side * gap, 90.0 - compass + side * (gap + width))
+  (left, right) = (min(near, far), max(near, far))
+  skyline = surveyed(
+    [
+      (left, 0.0, ""),
+      (left, 30.0, "Wall"),
+      (right, 30.0, "Wall"),
+      (right, 0.0, "Field"),
+      (left + 180.0, 0.0, "Field"),
+    ],
+    start,
+  )
+  sky = Sky { ..equatorial_sky("0,0,"), skyline, declination: compass }
+
+  // It's overhead every 6,077.4 seconds, and down to 30 degrees 111 seconds later.
+  peak = lap * 60_774 / 10
+  for second in peak + 5..peak + 360 by 20 {
+    is_hidden = gap <= 1e-6 and second > peak + 111
+    expect sky.sight_at(second) == if is_hidden { :blocked } else { :clear }
+    if is_hidden { expect sky.hidden_by(second) == ["Wall"] }
+  }
+}

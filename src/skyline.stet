@@ -172,9 +172,9 @@ fn Skyline.elevation_after(self, turn: Turn) -> F64 {
     if left.turn < turn < right.turn { is_between(result, left, right) }
   }
 
-  // Nor is it taken for lower than any reading at this very bearing.
+  // Nor is it taken for lower than any reading within a millionth of a degree.
   claim every corner in @corners {
-    if corner.is_at(turn) { result >= corner.elevation }
+    if is_within(1e-6, corner.turn, turn) { result >= corner.elevation }
   }
 
   at = @corner_before(turn)
@@ -190,6 +190,11 @@ fn Skyline.elevation_after(self, turn: Turn) -> F64 {
 }
 
 fn Corner.is_at(self, turn: Turn) -> Bool { @turn == turn or (@turn == 360.0 and turn == 0.0) }
+
+// Turns of 0 and 360 are the same direction.
+spec fn is_within(gap: F64, a: F64, b: F64) -> Bool {
+  b - gap <= a <= b + gap or a >= b + (360.0 - gap) or a <= b - (360.0 - gap)
+}
 
 fn slope_at(left: Corner, right: Corner, turn: Turn) -> F64 {
   proved require 0.0 <= left.turn < turn < right.turn <= 360.0
