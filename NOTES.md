@@ -45,6 +45,7 @@
 - If the satellite goes behind something and is out again by the next second, as at a thin mast or
   the corner of a roof, that second is blocked. A mast with no width counts too.
 - Exactly on the skyline, or on the edge of a wall, counts as blocked.
+- On a bearing that several readings share, a card gives the name of the tallest, if it has one.
 - A clear stretch of exactly the required time earns a card. That time is 2 minutes by default.
 - A pass that's under way at the start or the end of the search is included whole, so a card can
   begin before `--start`.

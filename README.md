@@ -118,6 +118,9 @@ is optional, and is for what stands between that reading and the next.
     51,29,Library
     51,6
 
+Touching the skyline counts as blocked. A bearing within a millionth of a degree of a reading's
+counts as exactly on it, so a satellite that sets along a wall's edge is behind the wall.
+
 The three columns can be in any order, and their headings in any mix of capitals and small letters.
 A file that has one of them twice is refused. Other columns are ignored, even if they share a
 heading. Where name is the last column and there are no others, a row with no name can leave off

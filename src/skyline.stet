@@ -2,6 +2,9 @@
 import csv
 import ./earth { Look }
 
+// A bearing within a millionth of a degree of a reading's is on it. The rest is for rounding.
+const bearing_margin = 1.001e-6
+
 type Bearing = F64 where 0.0 <= it <= 360.0, "has to be from 0 to 360"
 type Elevation = F64 where 0.0 <= it <= 90.0, "has to be from 0 to 90"
 
@@ -162,14 +165,19 @@ fn Reading.corner_at(self, turn: F64) -> Corner {
   Corner { turn, elevation: @elevation, name: @name }
 }
 
-// Exactly on a wall or a mast, this is the elevation of its top.
+// On a wall's edge or a mast, this is the elevation of its top.
 pub fn Skyline.elevation_at(self, bearing: F64) -> F64 { @elevation_after(@turn_to(bearing)) }
 
 fn Skyline.elevation_after(self, turn: Turn) -> F64 {
-  // A building is never taken for lower than both of the readings beside it, or for higher.
+  // A building is never taken for lower than both of the readings beside it, or for higher, unless
+  // the bearing counts as on a reading, and gets that one's elevation.
   claim every at in 1..@corners.size {
     (left, right) = (@corners[at - 1], @corners[at])
-    if left.turn < turn < right.turn { is_between(result, left, right) }
+    if left.turn < turn < right.turn {
+      is_between(result, left, right) or any corner in @corners {
+        is_within(1.002e-6, corner.turn, turn) and result == corner.elevation
+      }
+    }
   }
 
   // Nor is it taken for lower than any reading within a millionth of a degree.
@@ -177,23 +185,50 @@ fn Skyline.elevation_after(self, turn: Turn) -> F64 {
     if is_within(1e-6, corner.turn, turn) { result >= corner.elevation }
   }
 
-  at = @corner_before(turn)
-  left = @corners[at]
-  if turn > left.turn { return slope_at(left, @corners[at + 1], turn) }
-
-  var top: F64 = left.elevation
-  for corner in @corners {
-    if corner.is_at(turn) { top = max(top, corner.elevation) }
+  prove every corner in @corners {
+    if corner.is_at(turn) {
+      is_within(1.002e-6, corner.turn, turn)
+    } else {
+      not is_within(1e-6, corner.turn, turn)
+    }
+  } by {
+    margin_is_a_millionth(corner, turn)
   }
 
-  top
+  if @tallest_at(turn) is some(corner) { return corner.elevation }
+  at = @corner_before(turn)
+  slope_at(@corners[at], @corners[at + 1], turn)
 }
 
-fn Corner.is_at(self, turn: Turn) -> Bool { @turn == turn or (@turn == 360.0 and turn == 0.0) }
+fn Skyline.tallest_at(self, turn: Turn) -> Corner? {
+  claim if result is some(tallest) { @corners.has(tallest) and tallest.is_at(turn) }
+  claim every corner in @corners {
+    if corner.is_at(turn) {
+      result is some(tallest) and tallest.elevation >= corner.elevation
+    }
+  }
+
+  // Most bearings are on no corner, which the nearest ones are enough to show.
+  at = @corner_before(turn)
+  if not [0, at, at + 1, @corners.size - 1].any(near => @corners[near].is_at(turn)) { return none }
+  @corners.filter(corner => corner.is_at(turn)).max_by(corner => corner.elevation)
+}
+
+fn Corner.is_at(self, turn: Turn) -> Bool {
+  turn - bearing_margin <= @turn <= turn + bearing_margin
+    or @turn >= turn + (360.0 - bearing_margin)
+    or @turn <= turn - (360.0 - bearing_margin)
+}
 
 // Turns of 0 and 360 are the same direction.
 spec fn is_within(gap: F64, a: F64, b: F64) -> Bool {
-  b - gap <= a <= b + gap or a >= b + (360.0 - gap) or a <= b - (360.0 - gap)
+  (a - b).abs() <= gap or (a - b).abs() >= 360.0 - gap
+}
+
+proof fn margin_is_a_millionth(corner: Corner, turn: Turn) {
+  require 0.0 <= corner.turn <= 360.0
+  claim if is_within(1e-6, corner.turn, turn) { corner.is_at(turn) }
+  claim if corner.is_at(turn) { is_within(1.002e-6, corner.turn, turn) }
 }
 
 fn slope_at(left: Corner, right: Corner, turn: Turn) -> F64 {
@@ -212,8 +247,10 @@ spec fn is_between(elevation: F64, left: Corner, right: Corner) -> Bool {
     <= max(left.elevation, right.elevation) + 1e-9
 }
 
+// On a wall's edge or a mast, this is the name of its top, and not of what lies beside it.
 pub fn Skyline.name_at(self, bearing: F64) -> Text? {
-  @corners[@corner_before(@turn_to(bearing))].name
+  turn = @turn_to(bearing)
+  (@tallest_at(turn) else @corners[@corner_before(turn)]).name
 }
 
 // Returns the name, if any, of each corner that hides a satellite as it goes from one direction to

@@ -92,8 +92,12 @@ class Survey:
 
     def roof(self, bearing):
         """Returns the skyline's elevation, and the name of what stands there."""
-        at = bisect.bisect_right(self.ring, bearing % 360, key=lambda reading: reading[0])
-        (left, low, name), (right, high, _) = self.ring[at - 1:at + 1]
+        first, last = (bisect.bisect(self.ring, bearing % 360 + gap, key=lambda reading: reading[0])
+                       for gap in (-1e-6, 1e-6))
+        if first < last:
+            return max(self.ring[first:last], key=lambda reading: reading[1])[1:]
+
+        (left, low, name), (right, high, _) = self.ring[first - 1:first + 1]
         return low + (high - low) * (bearing % 360 - left) / (right - left), name
 
     @functools.cached_property
