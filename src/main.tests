@@ -83,6 +83,28 @@ test "every pass that sets along a wall's edge is blocked by it" with scenarios 
   })
 }
 
+test "every pass through the zenith is broken by a mast of 90 degrees" with scenarios {
+  with_tool(() => {
+    write_file("roof.csv", "bearing,elevation,name\n10,0,\n10,90,Mast\n30,90,Mast\n30,0,\n")
+    expect run_command(westward) == CommandResult {
+      stdout: """
+        Date        Rise      Set       Peak  Length  Clear  Blocked  Unbroken  Card
+        2027-01-07  00:57:28  01:08:55   90°   687 s  686 s      1 s     343 s  1
+        2027-01-07  02:27:09  02:38:36   90°   687 s  686 s      1 s     344 s  2
+        2027-01-07  03:56:50  04:08:17   90°   687 s  686 s      1 s     344 s  3
+        2027-01-07  05:26:30  05:37:57   90°   687 s  686 s      1 s     343 s  4
+
+        4 cards from 4 passes. A card needs 120 s clear without a break. Times are UTC.
+
+        """,
+    }
+
+    for rise in ["005728", "022709", "035650", "052630"] {
+      expect saved_card("2027-01-07-{rise}").contains("blocked for 1 s by Mast")
+    }
+  })
+}
+
 test "a satellite may never rise, or never set" with scenarios {
   with_tool(() => {
     expect run_command("{overhead} --latitude 60")
