@@ -40,6 +40,62 @@ test "a mast that's passed between two seconds is named, and not what's beside i
     == ["blocked for 1 s by Mast"]
 }
 
+// The satellite flies due east, and is `miss` degrees south of the zenith at `moment` seconds.
+fn sky_overhead(readings: Str, altitude_km: F64, moment: F64, miss: F64) -> Sky {
+  circle = orbit.Circle { ..equatorial, altitude_km }
+  phase = moment * (360.0 / 86_164.1 - 360.0 / circle.period_seconds())
+
+  // At the equator, a meridian curves with a radius of 6,335 km.
+  latitude = miss * altitude_km / (6335.0 + altitude_km)
+  Sky {
+    ..equatorial_sky(readings),
+    orbit: :circle(orbit.Circle { ..circle, phase }),
+    station: earth.Station(earth.Place { latitude, longitude: 0.0 }, 0.0),
+  }
+}
+
+fn blockages(sky: Sky) -> List<Text> {
+  pass_at_zero(sky).stretches
+    .filter(stretch => not stretch.is_clear)
+    .map(stretch => describe(sky, stretch))
+}
+
+type Tenths = Int where 0 <= it <= 9
+type Aside = Int where 10 <= it <= 170
+type LowOrbit = Int where 100 <= it <= 800
+
+test "crossing the zenith is blocked for a second by 90 degrees on either side, and by no less" (
+  altitude: LowOrbit,
+  tenths: Tenths,
+  aside: Aside,
+) {
+  bearing = (90 + each(-aside, aside)).floor_mod(360)
+  top = each(90.0, 89.9999)
+  readings = "{bearing},0,Field\n{bearing},{top},Mast\n{bearing},0,Field"
+  sky = sky_overhead(readings, F64(altitude), F64(tenths) / 10.0, each(0.0, -0.00099, 0.00099))
+  expect blockages(sky) == if top == 90.0 { ["blocked for 1 s by Mast"] } else { [] }
+}
+
+test "a track that misses the zenith by more only meets the mast on its own side" {
+  masts = "0,0,\n0,90,North\n0,0,\n180,0,\n180,90,South\n180,0,"
+  (miss, name) = each((0.00101, "South"), (-0.00101, "North"))
+  expect blockages(sky_overhead(masts, 500.0, each(0.1, 0.5), miss))
+    == ["blocked for 1 s by {name}"]
+}
+
+test "every reading of 90 degrees is named, even if a wall blocks one side of the crossing" {
+  (wall, top) = (each(80, 260), each("90", "89.99"))
+  readings = "0,0,\n0,90,Mast\n0,0,\n20,0,\n20,90,Spire\n20,0,\n{wall},0,\n{wall},{top},Wall\n{wall + 20},{top},\n{wall + 20},0,"
+  [note] = blockages(sky_overhead(readings, 500.0, each(0.0, 0.5), 0.0)) else panic("there's one")
+  expect ["Mast", "Spire", "Wall"].all(name => note.count(name) == 1)
+}
+
+// It crosses the sky at 0.00051 degrees a second.
+test "a slow satellite is behind the mast for as long as it's at the zenith" {
+  sky = sky_overhead("0,0,\n0,90,Mast\n0,0,", 33_100.0, 0.5, 0.0)
+  expect [-2, -1, 0, 1, 2, 3].filter(second => sky.sight_at(second) == :blocked) == [-1, 0, 1, 2]
+}
+
 test "a peak that's behind a building says so" {
   sky = equatorial_sky("0,90,")
   expect rows(sky, pass_at_zero(sky), utc).first_where(row => row.second == 0)?.note
