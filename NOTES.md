@@ -6,11 +6,6 @@
   one at an end of the search: it's listed whole, and all of its clear time counts towards a card. A
   pass that rises at 17:59:50 can thus get a card for time after 18:00. Should a card need its clear
   stretch to be within the hours? That would change rule 1.
-- **May a pass exactly through the zenith be mended, though its list would change?** Its bearing flips
-  by 180°, and rounding picks which half of the skyline is checked in that second. So a reading of
-  90° may or may not break its clear time. On the equator, under an orbit with no tilt, a 90° mast at
-  bearing 180 was seen to break it, and one at 20 not to. Both should. It's left as it is, since the
-  ticket for `--hours` keeps every other list as it was.
 
 ## Rules that must always hold
 1. A pass gets a card if, and only if, it stays above the skyline for the required time.
@@ -33,6 +28,7 @@
 16. A run that's refused without `--hours` is refused with it too.
 17. Every reading in a skyline is used, or the file is refused.
 18. A byte-order mark at the start of a line never changes what a file of sets gives.
+19. Touching the skyline counts as blocked, on a wall's edge and at the zenith too.
 
 ## Other rules
 - The required time is one unbroken stretch. Two clear minutes on each side of a tower don't make
@@ -44,7 +40,8 @@
   stretch may be listed as up to a second longer than it is. Leap seconds are ignored.
 - If the satellite goes behind something and is out again by the next second, as at a thin mast or
   the corner of a roof, that second is blocked. A mast with no width counts too.
-- Exactly on the skyline, or on the edge of a wall, counts as blocked.
+- If a wall hides the satellite just before or after it crosses the zenith, a reading of 90° adds its
+  name to that blocked stretch, but no second.
 - On a bearing that several readings share, a card gives the name of the tallest, if it has one.
 - A clear stretch of exactly the required time earns a card. That time is 2 minutes by default.
 - A pass that's under way at the start or the end of the search is included whole, so a card can

@@ -121,6 +121,10 @@ is optional, and is for what stands between that reading and the next.
 Touching the skyline counts as blocked. A bearing within a millionth of a degree of a reading's
 counts as exactly on it, so a satellite that sets along a wall's edge is behind the wall.
 
+Coming within a thousandth of a degree of the zenith counts as crossing it. That takes the satellite
+behind every reading of 90°, whatever its bearing, as behind a thin mast, and the card names them. A
+lower reading to either side of the track doesn't block the crossing.
+
 The three columns can be in any order, and their headings in any mix of capitals and small letters.
 A file that has one of them twice is refused. Other columns are ignored, even if they share a
 heading. Where name is the last column and there are no others, a row with no name can leave off

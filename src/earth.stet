@@ -2,7 +2,7 @@
 //
 // Angles are in degrees and lengths in kilometres. A position is in axes that turn with the Earth:
 // x points to latitude 0 and longitude 0, and z to the North Pole.
-import vectors { Vec3, vec3 }
+import vectors { Vec3, vec2, vec3 }
 
 // These are the figures of WGS 84, which GPS uses.
 pub const radius_km = 6378.137
@@ -11,6 +11,9 @@ const eccentricity_squared = flattening * (2.0 - flattening)
 
 // Noon on 1 January 2000, in seconds since 1970.
 const j2000 = 946_728_000
+
+// A direction that's within this many degrees of the zenith counts as at it.
+const zenith_margin = 0.001
 
 pub data Place { latitude: F64, longitude: F64 }
 
@@ -38,6 +41,20 @@ pub fn Look.whole_bearing(self) -> Int { nearest_whole(@bearing) % 360 }
 pub fn Look.whole_elevation(self) -> Int { nearest_whole(@elevation) }
 
 fn nearest_whole(angle: F64) -> Int { angle.round().to_int() else panic("an angle is finite") }
+
+pub fn Look.is_at_zenith(self) -> Bool { @elevation >= 90.0 - zenith_margin }
+
+// The two directions are close together, so the way between them is straight on a compass disc.
+pub fn crosses_zenith(from: Look, to: Look) -> Bool {
+  if from.is_at_zenith() or to.is_at_zenith() { return true }
+
+  swept = (to.bearing - from.bearing).to_radians()
+  start = vec2(90.0 - from.elevation, 0.0)
+  end = vec2(swept.cos(), swept.sin()).scale(90.0 - to.elevation)
+  step = end - start
+  is_nearest_between = start.dot(step) < 0.0 < end.dot(step)
+  is_nearest_between and start.cross(step).abs() <= zenith_margin * step.length()
+}
 
 // Returns the direction of a plumb line, upward.
 pub fn Place.up(self) -> Vec3<F64> {

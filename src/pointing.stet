@@ -84,9 +84,14 @@ fn notes_by_second(sky: Sky, pass: Pass, zone: Zone) -> Map<Int, List<Text>> {
 fn describe(sky: Sky, stretch: Stretch) -> Text {
   if stretch.is_clear { return "clear for {stretch.seconds()} s" }
 
+  // What stands at the zenith is named even if something else hides the satellite before or after.
+  // A crossing that leads into the stretch is in the second before it.
+  overhead = sky.skyline.names_at_zenith()
   var names = List<Text>()
-  for second in stretch.start..stretch.end {
-    for obstacle in sky.hidden_by(second) {
+  for second in stretch.start - 1..stretch.end {
+    var obstacles: List<Text?> = if second < stretch.start { [] } else { sky.hidden_by(second) }
+    if not overhead.is_empty() and sky.crosses_zenith(second) { obstacles.extend(overhead) }
+    for obstacle in obstacles {
       if obstacle is some(name) { names.push_unique(name) }
     }
   }

@@ -253,10 +253,23 @@ pub fn Skyline.name_at(self, bearing: F64) -> Text? {
   (@tallest_at(turn) else @corners[@corner_before(turn)]).name
 }
 
+// Every reading of 90 degrees touches the zenith, whatever its bearing, and no lower one does.
+pub fn Skyline.names_at_zenith(self) -> List<Text?> {
+  claim result.is_empty() == not @reaches_zenith()
+
+  @corners.filter(corner => corner.elevation == 90.0).map(corner => corner.name)
+}
+
+pub spec fn Skyline.reaches_zenith(self) -> Bool {
+  any corner in @corners { corner.elevation == 90.0 }
+}
+
 // Returns the name, if any, of each corner that hides a satellite as it goes from one direction to
 // another that's close by. The skyline is straight between corners, so if both directions are
 // clear, nothing else could hide it.
 pub fn Skyline.passed_behind(self, from: Look, to: Look) -> List<Text?> {
+  if earth.crosses_zenith(from, to) { return @names_at_zenith() }
+
   (start, end) = (@turn_to(from.bearing), @turn_to(to.bearing))
   @corners_between(min(start, end), max(start, end))
     .filter(corner => {
