@@ -70,8 +70,9 @@ fn notes_by_second(sky: Sky, pass: Pass, zone: Zone) -> Map<Int, List<Text>> {
   notes[pass.rise] = ["rises"]
   peak = sky.peak_of(pass)
   notes.get_or_insert(peak, []).push("highest")
+  overhead = sky.skyline.names_at_zenith()
   for stretch in pass.stretches {
-    notes.get_or_insert(stretch.start, []).push(describe(sky, stretch))
+    notes.get_or_insert(stretch.start, []).push(describe(sky, stretch, overhead))
 
     // The peak looks like the best time to listen, and its row's shade is lost in black and white.
     if not stretch.is_clear and stretch.start < peak < stretch.end { notes[peak].push("blocked") }
@@ -81,12 +82,12 @@ fn notes_by_second(sky: Sky, pass: Pass, zone: Zone) -> Map<Int, List<Text>> {
   notes
 }
 
-fn describe(sky: Sky, stretch: Stretch) -> Text {
+// `overhead` has the names of what stands at the zenith.
+fn describe(sky: Sky, stretch: Stretch, overhead: [Text?]) -> Text {
   if stretch.is_clear { return "clear for {stretch.seconds()} s" }
 
   // What stands at the zenith is named even if something else hides the satellite before or after.
   // A crossing that leads into the stretch is in the second before it.
-  overhead = sky.skyline.names_at_zenith()
   var names = List<Text>()
   for second in stretch.start - 1..stretch.end {
     var obstacles: List<Text?> = if second < stretch.start { [] } else { sky.hidden_by(second) }

@@ -57,7 +57,7 @@ fn sky_overhead(readings: Str, altitude_km: F64, moment: F64, miss: F64) -> Sky 
 fn blockages(sky: Sky) -> List<Text> {
   pass_at_zero(sky).stretches
     .filter(stretch => not stretch.is_clear)
-    .map(stretch => describe(sky, stretch))
+    .map(stretch => describe(sky, stretch, sky.skyline.names_at_zenith()))
 }
 
 type Tenths = Int where 0 <= it <= 9
