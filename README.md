@@ -218,9 +218,10 @@ to aim by.
 - They change each byte of a set to every other value, and check that it's refused or gives the same
   elements.
 - test/cross_check.py compares the list and each card's heading, table, skyline, tracks and
-  timeline with a separate model, on 189 random surveys. The 127 circles go from 100 km to 1.5
-  million km high, at any tilt, from pole to pole, with skylines that start anywhere. The 62 sets are
-  round, oval or coming down. It needs Python 3.10 or later.
+  timeline with a separate model, on 209 random surveys. The 147 circles go from 100 km to 1.5
+  million km high, at any tilt, from pole to pole, with skylines that start anywhere. Twenty run
+  along walls' edges and through the zenith. The 62 sets are round, oval or coming down. It needs
+  Python 3.10 or later.
 - test/hours_check.py runs 151 more surveys with and without `--hours`. It checks the rows that are
   kept against a plain model of the hours, and that a kept card differs only in its number and total.
 - test/browser_check.py has Chromium check that every word and shape lies on the card, with tables

@@ -72,6 +72,17 @@ def hovering_survey(rng):
     return survey
 
 
+def touching_survey(rng):
+    """Each pass rises along a wall's edge, crosses the zenith and sets along another edge."""
+    survey = odd_survey(rng, 100, 1500, 6 * 3600)
+    declination = rng.choice([0, 90, -90, rng.randrange(-1800, 1800) / 10])
+    survey.given.update(inclination=rng.choice([0, 180]), latitude=0, declination=declination)
+    survey.readings += [(round((track - declination) % 360, 1), rng.uniform(0, 80), name)
+                        for track in (90, 270) for name in ("Wall", "Field")]
+    survey.readings.sort(key=lambda reading: reading[0])
+    return survey
+
+
 def set_survey(rng, perigees, eccentricities, days):
     """Draws a set from any year, and a search that starts up to so many days to either side."""
     eccentricity = round(rng.choice(eccentricities) * rng.uniform(0.5, 1), 7)
@@ -172,6 +183,7 @@ KINDS = {
     "middle": (lambda rng: odd_survey(rng, 1500, 20_000, 6 * 3600), 15, Counter(cards=10)),
     "low": (lambda rng: odd_survey(rng, 100, 1500, 6 * 3600), 30, Counter(cards=25, masts=5)),
     "lowest": (lambda rng: odd_survey(rng, 100, 200, 6 * 3600), 20, Counter(cards=10)),
+    "touching": (touching_survey, 20, Counter(cards=30, masts=10)),
     "usual": (usual_survey, 40, Counter(cards=51, across_midnight=1)),
     "set": (lambda rng: set_survey(rng, (350, 1500), [0, 1e-4, 0.002, 0.02], 33), 20,
             Counter(cards=15, stale=10, refusals=1)),
@@ -188,7 +200,8 @@ if __name__ == "__main__":
             for seed in range(count):
                 rng = random.Random(seed if kind == "usual" else f"{kind}{seed}")
                 survey = draw(rng)
-                first_reading = 0 if kind == "usual" else rng.randrange(len(survey.readings))
+                from_north = kind in ("usual", "touching")
+                first_reading = 0 if from_north else rng.randrange(len(survey.readings))
                 jobs.append((f"{kind}{seed}", survey, first_reading))
             results[kind] = pool.map(check, jobs)
 

@@ -16,6 +16,7 @@ from sgp4_model import sgp4
 
 EQUATOR_KM, POLE_KM = 6378.137, 6356.752314245
 OVERRUN = 7 * 86400
+ZENITH = 89.999
 
 
 def sidereal_angle(second):
@@ -106,13 +107,32 @@ class Survey:
         @functools.lru_cache(4)
         def at(second):
             bearing, elevation, _ = self.look(second)
+            if elevation >= ZENITH:
+                return bearing, "#" if self.overhead else "o"
             return bearing, "." if elevation <= 0 else "o" if elevation > self.roof(bearing)[0] else "#"
 
         return at
 
+    @functools.cached_property
+    def overhead(self):
+        return [name for _, elevation, name in self.readings if elevation == 90]
+
+    def crosses_zenith(self, second):
+        """It finds the highest moment of this second on the true path, by thirds."""
+        if self.look(second)[1] < 80:
+            return False
+        early, late = second, second + 1
+        for _ in range(35):
+            a, b = early + (late - early) / 3, late - (late - early) / 3
+            early, late = (a, late) if self.look(a)[1] < self.look(b)[1] else (early, b)
+        return self.look(early)[1] >= ZENITH
+
     def passed_behind(self, second):
         """Returns the names of the readings that hide the satellite at some moment of this second.
         It finds each moment on the true path, by halving."""
+        if self.crosses_zenith(second):
+            return self.overhead
+
         start = self.glance(second)[0]
 
         def swept(bearing):
@@ -137,7 +157,10 @@ class Survey:
 
     def names_in_the_way(self, second):
         bearing, now = self.glance(second)
-        return self.passed_behind(second) if now == "o" else [self.roof(bearing)[1]]
+        if now == "o" or self.look(second)[1] >= ZENITH:
+            return self.passed_behind(second)
+        before, after = (self.overhead * self.crosses_zenith(at) for at in (second - 1, second))
+        return [*before, self.roof(bearing)[1], *after]
 
     def passes(self):
         """Returns each pass's rise, with an `o` for each clear second and a `#` for each other.
@@ -215,6 +238,6 @@ class SetSurvey(Survey):
 
 def seen_from(latitude, hour, north):
     """Returns the true bearing and the elevation of a direction among the stars."""
-    elevation = asin(sin(latitude) * sin(north) + cos(latitude) * cos(north) * cos(hour))
+    elevation = asin(min(sin(latitude) * sin(north) + cos(latitude) * cos(north) * cos(hour), 1))
     from_south = atan2(sin(hour), cos(hour) * sin(latitude) - tan(north) * cos(latitude))
     return 180 + degrees(from_south), degrees(elevation)
