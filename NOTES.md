@@ -1,11 +1,7 @@
 # Notes
 
 ## Open questions about the spec
-- **What should become of a pass that's under way as the roof opens or locks?** The ticket says that
-  the cards "keep to" the hours, but cutting a pass would break rules 3 and 10. So it's treated like
-  one at an end of the search: it's listed whole, and all of its clear time counts towards a card. A
-  pass that rises at 17:59:50 can thus get a card for time after 18:00. Should a card need its clear
-  stretch to be within the hours? That would change rule 1.
+None.
 
 ## Rules that must always hold
 1. A pass gets a card if, and only if, it stays above the skyline for the required time.
@@ -54,7 +50,8 @@
   the whole search is refused, even if it has other passes that are whole.
 - A pass of over 30 minutes has its marks further apart, so that there are at most 30. The card's
   key says how far. In a pass of over a day, a mark's time says which day it's on, as in `06:00+2d`.
-- Skyline readings aren't sorted. If they go anticlockwise, or more than once around, the file is
+- A lone carriage return in a skyline's quoted cell counts as running onto another line.
+- Skyline readings aren't sorted. If, taken clockwise, they go more than once around, the file is
   refused. Elevations are from 0 to 90, so a skyline can't dip below the level horizon.
 - A circle is from 100 km to 1.5 million km high, and a search lies within the years 1 to 9998.
 - The start's offset from UTC holds for the whole search, with no daylight saving.

@@ -38,6 +38,7 @@ long table shrinks to fit too, however long the table is, so a very long one has
   skyline, the disc and the table then all go by the compass.
 - Without `--out`, the passes are only listed. A folder that already has cards is refused, unless
   you add `--replace`, which deletes the files that are named like cards.
+- An option that's given twice takes its last value.
 - It exits with 2 if it refuses what it was given, and with 3 if it couldn't write its output.
 
 ## Keeping to the roof's hours
@@ -50,7 +51,7 @@ Add `--hours 08:00-18:00` to search only those hours of each day, for a circle o
 - A pass at another time of day gets no row and no card. Cards are numbered from 1 with no gaps, and
   every count is of just what's listed. The list says "Only 08:00 to 18:00 each day was searched."
 - A pass that's under way as the hours begin or end is kept whole, and all of its clear time counts.
-  So a card can run past 18:00.
+  So a card's clear stretch may lie partly or wholly outside `--hours`.
 - A run that's refused without `--hours` is refused with it too.
 
 ## Following a real satellite
@@ -91,6 +92,7 @@ That prints:
 - Damage to any set refuses the whole file, and you're told its line. That includes a scrap that
   ends as a second line does, in a point, eight digits and six more digits or blanks. But a shorter
   scrap, a damaged name or two swapped digits can go unnoticed.
+- A set's ephemeris type is ignored, so every set is followed by SGP4, whatever it was fitted for.
 - A run is refused if the period is 225 minutes or more, or if either end of the search is over 30
   days from the epoch. It's also refused if the satellite has come down, which means that SGP4
   fails or puts it under 100 km, between the epoch and either end of the search, or during a pass.
@@ -137,6 +139,9 @@ Write decimals with a point. A name that's only digits, with or without one poin
 that's what a decimal comma leaves, as in `240,5,50`. `Block 5` and `5B` are names. A decimal comma
 can still go unnoticed in a file with other columns, if its row also leaves off a cell.
 
+A skyline that's cut short, or a lone building that's measured anticlockwise, can't be told from a
+true one. So compare the disc with the view.
+
 The example in examples/ is made up, so measure your own.
 
 ## What's proved, and what's tested
@@ -178,12 +183,17 @@ proved.
 
 **The skyline**
 - A second only counts as clear if the satellite is above the skyline at its compass bearing as
-  that second begins.
+  that second begins, or is at the zenith with no reading of 90°.
 - A second is also blocked if the satellite slips behind a mast or a corner and is out again by the
-  next. It's proved that no corner between two bearings is skipped. The rest of that is only tested.
+  next. It's proved that the search for the corners between two bearings skips none. The rest of that
+  is only tested.
+- A reading of 90° breaks the clear time wherever the satellite crosses the zenith. With no such
+  reading, a crossing that begins clear isn't blocked. Telling that it crosses, to a thousandth of a
+  degree, is only tested, and so are the names on the card.
 - A second is blocked for no other reason, so no good pass is turned down. That's only tested.
 - The skyline's corners are in clockwise order, once around. Between two of them, its height is
-  between theirs, to a billionth of a degree. On a corner, it's at least as high as that corner.
+  between theirs, to a billionth of a degree. The exception is a bearing within a millionth of a
+  degree of a corner's, where it's at least as high as that corner.
 - The rest of its shape is only tested: that the corners are your file's readings, that it runs
   straight between them, and that each bearing is looked up at the right place on it.
 
@@ -214,9 +224,10 @@ to aim by.
   small print. They also try masts with no width, a failing disk, an interrupted run, and two runs
   at once.
 - They read skylines with columns in any order and any capitals, and rows that are too short or too
-  long, and check that each number reaches its own column.
+  long, and check that each number reaches its own column. They try ditto marks, stray quotes and
+  decimal commas too.
 - They change each byte of a set to every other value, and check that it's refused or gives the same
-  elements.
+  elements. They also put scraps of second lines, and byte-order marks, all through a file.
 - test/cross_check.py compares the list and each card's heading, table, skyline, tracks and
   timeline with a separate model, on 209 random surveys. The 147 circles go from 100 km to 1.5
   million km high, at any tilt, from pole to pole, with skylines that start anywhere. Twenty run
