@@ -102,11 +102,15 @@ class Survey:
         return low + (high - low) * (bearing % 360 - left) / (right - left), name
 
     @functools.cached_property
+    def aim(self):
+        return functools.lru_cache(4)(lambda second: self.look(second)[:2])
+
+    @functools.cached_property
     def glance(self):
         """Gives the bearing, and the sight at that instant. Each is asked for a few times running."""
         @functools.lru_cache(4)
         def at(second):
-            bearing, elevation, _ = self.look(second)
+            bearing, elevation = self.aim(second)
             if elevation >= ZENITH:
                 return bearing, "#" if self.overhead else "o"
             return bearing, "." if elevation <= 0 else "o" if elevation > self.roof(bearing)[0] else "#"
@@ -119,8 +123,15 @@ class Survey:
 
     def crosses_zenith(self, second):
         """It finds the highest moment of this second on the true path, by thirds."""
-        if self.look(second)[1] < 80:
+        (first_bearing, first), (last_bearing, last) = self.aim(second), self.aim(second + 1)
+        if max(first, last) >= ZENITH:
+            return True
+
+        # It can't climb further than it goes, which is less than going up and then round.
+        round_by = radians(abs(last_bearing - first_bearing)) * (90 - first)
+        if first + abs(last - first) + round_by < ZENITH:
             return False
+
         early, late = second, second + 1
         for _ in range(35):
             a, b = early + (late - early) / 3, late - (late - early) / 3
