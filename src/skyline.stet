@@ -225,6 +225,7 @@ spec fn is_within(gap: F64, a: F64, b: F64) -> Bool {
   (a - b).abs() <= gap or (a - b).abs() >= 360.0 - gap
 }
 
+// Rounding moves the margin by less than a billionth of a degree, either way.
 proof fn margin_is_a_millionth(corner: Corner, turn: Turn) {
   require 0.0 <= corner.turn <= 360.0
   claim if is_within(1e-6, corner.turn, turn) { corner.is_at(turn) }
