@@ -70,9 +70,8 @@ fn notes_by_second(sky: Sky, pass: Pass, zone: Zone) -> Map<Int, List<Text>> {
   notes[pass.rise] = ["rises"]
   peak = sky.peak_of(pass)
   notes.get_or_insert(peak, []).push("highest")
-  overhead = sky.skyline.names_at_zenith()
   for stretch in pass.stretches {
-    notes.get_or_insert(stretch.start, []).push(describe(sky, stretch, overhead))
+    notes.get_or_insert(stretch.start, []).push(describe(sky, stretch))
 
     // The peak looks like the best time to listen, and its row's shade is lost in black and white.
     if not stretch.is_clear and stretch.start < peak < stretch.end { notes[peak].push("blocked") }
@@ -82,17 +81,12 @@ fn notes_by_second(sky: Sky, pass: Pass, zone: Zone) -> Map<Int, List<Text>> {
   notes
 }
 
-// `overhead` has the names of what stands at the zenith.
-fn describe(sky: Sky, stretch: Stretch, overhead: [Text?]) -> Text {
+fn describe(sky: Sky, stretch: Stretch) -> Text {
   if stretch.is_clear { return "clear for {stretch.seconds()} s" }
 
-  // What stands at the zenith is named even if something else hides the satellite before or after.
-  // A crossing that leads into the stretch is in the second before it.
   var names = List<Text>()
-  for second in stretch.start - 1..stretch.end {
-    var obstacles: List<Text?> = if second < stretch.start { [] } else { sky.hidden_by(second) }
-    if not overhead.is_empty() and sky.crosses_zenith(second) { obstacles.extend(overhead) }
-    for obstacle in obstacles {
+  for second in stretch.start..stretch.end {
+    for obstacle in sky.hidden_by(second) {
       if obstacle is some(name) { names.push_unique(name) }
     }
   }

@@ -57,7 +57,7 @@ fn sky_overhead(readings: Str, altitude_km: F64, moment: F64, miss: F64) -> Sky 
 fn blockages(sky: Sky) -> List<Text> {
   pass_at_zero(sky).stretches
     .filter(stretch => not stretch.is_clear)
-    .map(stretch => describe(sky, stretch, sky.skyline.names_at_zenith()))
+    .map(stretch => describe(sky, stretch))
 }
 
 type Tenths = Int where 0 <= it <= 9
@@ -88,6 +88,20 @@ test "every reading of 90 degrees is named, even if a wall blocks one side of th
   readings = "0,0,\n0,90,Mast\n0,0,\n20,0,\n20,90,Spire\n20,0,\n{wall},0,\n{wall},{top},Wall\n{wall + 20},{top},\n{wall + 20},0,"
   [note] = blockages(sky_overhead(readings, 500.0, each(0.0, 0.5), 0.0)) else panic("there's one")
   expect ["Mast", "Spire", "Wall"].all(name => note.count(name) == 1)
+}
+
+test "what stands at the zenith is named before a wall that it leads into, and after one that it leaves" {
+  (wall, names) = each((80, "Spire, Wall"), (260, "Wall, Spire"))
+  readings =
+    "20,0,\n20,90,Spire\n20,0,\n{wall},0,\n{wall},89.99,Wall\n{wall + 20},89.99,\n{wall + 20},0,"
+  [note] = blockages(sky_overhead(readings, 500.0, 0.5, 0.0)) else panic("there's one")
+  expect note.ends_with(" s by {names}")
+}
+
+// This is a known limit, which the README gives. It errs towards blocked.
+test "a pass that peaks at 89.9 degrees loses a second to a mast of 89.7" {
+  sky = sky_overhead("180,0,\n180,89.7,Mast\n180,0,", 500.0, 0.5, 0.1)
+  expect blockages(sky) == ["blocked for 1 s by Mast"]
 }
 
 // It crosses the sky at 0.00051 degrees a second.

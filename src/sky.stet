@@ -11,66 +11,113 @@ pub data Sky {
   declination: F64,  // how many degrees east of true north the compass points
 }
 
+// What hides the satellite in one second.
+type Obstacle =
+  | outline(Look)         // It's on or below the skyline, in this direction, as the second begins.
+  | corners(List<Text?>)  // It slips behind corners with these names, and is out again by the next.
+  | zenith                // It's at the zenith or crosses it, under a reading of 90 degrees.
+
 // The bearing is as the compass shows it, like those of the skyline.
 pub fn Sky.look_at(self, second: Int) -> Look {
   look = @station.look_at(@orbit.position_at(second))
   Look { ..look, bearing: (look.bearing - @declination).floor_mod(360.0) }
 }
 
-// A second is judged by where the satellite is as it begins, unless it's clear then and goes behind
-// something that it's out of again by the next.
 pub fn Sky.sight_at(self, second: Int) -> Sight {
+  spec look = @look_at(second)
+
   // It's never called clear while it's on or behind the skyline, at the bearing that's shown.
-  claim if result == :clear and not @look_at(second).is_at_zenith() {
-    @look_at(second).elevation > @skyline.elevation_at(@look_at(second).bearing)
+  claim if result == :clear and not look.is_at_zenith() {
+    look.elevation > @skyline.elevation_at(look.bearing)
   }
 
-  // Nor does it go behind a corner between two clear seconds.
-  claim if result == :clear
-      and second < Int.max_value()
-      and @is_above_skyline(@look_at(second + 1)) {
-    @skyline.passed_behind(@look_at(second), @look_at(second + 1)).is_empty()
+  // Nor does it go behind a corner between two clear seconds, away from the zenith.
+  claim if result == :clear and not look.is_at_zenith() and @is_in_the_open(second + 1) {
+    @crosses_zenith(second) or not @passes_a_corner(second)
   }
 
   // Under a reading of 90 degrees, it's never clear at the zenith, or on both sides of crossing it.
   claim if result == :clear and @skyline.reaches_zenith() {
-    not @look_at(second).is_at_zenith()
-      and not (@crosses_zenith(second) and @is_above_skyline(@look_at(second + 1)))
+    not look.is_at_zenith() and not (@crosses_zenith(second) and @is_in_the_open(second + 1))
   }
 
   // With no such reading, a crossing that begins clear stays clear.
-  claim if result == :blocked and @crosses_zenith(second) and not @skyline.reaches_zenith() {
-    not @look_at(second).is_at_zenith() and not @is_above_skyline(@look_at(second))
+  claim if result == :blocked and not @skyline.reaches_zenith() and @is_in_the_open(second) {
+    not look.is_at_zenith() and not @crosses_zenith(second)
   }
 
-  // It's only called blocked for one of those reasons, so no good pass is turned down.
-  claim if result == :blocked and @is_above_skyline(@look_at(second)) {
-    not @skyline.passed_behind(@look_at(second), @look_at(second + 1)).is_empty()
+  // A second that begins in the open is only blocked by a reading of 90 degrees, or by a corner
+  // that `passed_behind` finds. Very near the zenith, the satellite may in fact just clear that
+  // one.
+  claim if result == :blocked and @is_in_the_open(second) {
+    if @crosses_zenith(second) { @skyline.reaches_zenith() } else { @passes_a_corner(second) }
   }
 
   claim (result != :below_horizon) == @station.is_above_horizon(@orbit.position_at(second))
 
   if not @station.is_above_horizon(@orbit.position_at(second)) { return :below_horizon }
-  if @hidden_by(second).is_empty() { :clear } else { :blocked }
+  if @obstacle_in(second) is none { :clear } else { :blocked }
 }
 
-// Returns the name, if any, of each thing that blocks this second of a pass.
-pub fn Sky.hidden_by(self, second: Int) -> List<Text?> {
+// Nothing hides the satellite at the instant when this second begins.
+spec fn Sky.is_in_the_open(self, second: Int) -> Bool {
   look = @look_at(second)
-  if look.is_at_zenith() { return @skyline.names_at_zenith() }
-  if not @is_above_skyline(look) { return [@skyline.name_at(look.bearing)] }
-  next = @look_at(second + 1)
-  if @is_above_skyline(next) { @skyline.passed_behind(look, next) } else { [] }
+  if look.is_at_zenith() { return not @skyline.reaches_zenith() }
+  look.elevation > @skyline.elevation_at(look.bearing)
 }
 
-pub fn Sky.crosses_zenith(self, second: Int) -> Bool {
+spec fn Sky.crosses_zenith(self, second: Int) -> Bool {
   earth.crosses_zenith(@look_at(second), @look_at(second + 1))
 }
 
-// At the zenith, the bearing means nothing.
-fn Sky.is_above_skyline(self, look: Look) -> Bool {
-  if look.is_at_zenith() { return @skyline.names_at_zenith().is_empty() }
+spec fn Sky.passes_a_corner(self, second: Int) -> Bool {
+  not @skyline.passed_behind(@look_at(second), @look_at(second + 1)).is_empty()
+}
+
+// This alone decides what hides the satellite in a second of a pass.
+fn Sky.obstacle_in(self, second: Int) -> Obstacle? {
+  // A second is judged by where the satellite is as it begins. At the zenith, the bearing means
+  // nothing.
+  look = @look_at(second)
+  if look.is_at_zenith() { return @overhead() }
+  if not @clears_outline(look) { return :outline(look) }
+
+  // Whatever it has reached when the next second begins counts against that one.
+  next = @look_at(second + 1)
+  if next.is_at_zenith() or not @clears_outline(next) { return none }
+
+  // It's in the open at both ends, but may slip behind something in between.
+  if earth.crosses_zenith(look, next) { return @overhead() }
+  names = @skyline.passed_behind(look, next)
+  if names.is_empty() { none } else { :corners(names) }
+}
+
+fn Sky.overhead(self) -> Obstacle? {
+  if @skyline.names_at_zenith.is_empty() { none } else { :zenith }
+}
+
+fn Sky.clears_outline(self, look: Look) -> Bool {
   look.elevation > @skyline.elevation_at(look.bearing)
+}
+
+// Returns the name, if any, of each thing that blocks this second of a pass, in the order that the
+// satellite meets them.
+pub fn Sky.hidden_by(self, second: Int) -> List<Text?> {
+  obstacle = @obstacle_in(second) else return []
+  overhead = @skyline.names_at_zenith
+  match obstacle {
+    :zenith => overhead
+    :corners(names) => names
+    :outline(look) => {
+      var names: List<Text?> = [@skyline.name_at(look.bearing)]
+      if overhead.is_empty() { return names }
+
+      // A crossing into or out of this second blocks none of its own, so it's named here.
+      if earth.crosses_zenith(@look_at(second - 1), look) { names = overhead + names }
+      if earth.crosses_zenith(look, @look_at(second + 1)) { names.extend(overhead) }
+      names
+    }
+  }
 }
 
 // Returns the second in which the satellite is highest.

@@ -30,10 +30,22 @@ type Corner { turn: F64, elevation: Elevation, name: Text? }
 
 // The outline runs straight from corner to corner. The last corner is the first again, at a turn
 // of 360.
-pub type Skyline { first_bearing: Bearing, corners: List<Corner> }
+pub type Skyline {
+  first_bearing: Bearing,
+  corners: List<Corner>,
+
+  // Every reading of 90 degrees touches the zenith, whatever its bearing, and no lower one does.
+  // Their names are kept, since they're asked for in every second.
+  pub readonly names_at_zenith: List<Text?>,
+}
   claim @corners.size >= 2
     and goes_clockwise(@corners)
     and @corners[@corners.size - 1].turn == 360.0
+  claim @names_at_zenith.is_empty() == not @reaches_zenith()
+
+pub spec fn Skyline.reaches_zenith(self) -> Bool {
+  any corner in @corners { corner.elevation == 90.0 }
+}
 
 spec fn goes_clockwise(corners: [Corner]) -> Bool {
   corners.size > 0 and corners[0].turn == 0.0 and every later in 0..corners.size {
@@ -80,7 +92,8 @@ pub fn parse(text: Str) -> Skyline {
   }
 
   corners.push(first.corner_at(360.0))
-  Skyline { first_bearing: first.bearing, corners }
+  names_at_zenith = corners.filter(corner => corner.elevation == 90.0).map(corner => corner.name)
+  Skyline { first_bearing: first.bearing, corners, names_at_zenith }
 }
 
 // CSV lets a quoted cell run over several lines, and it would swallow the readings on them. A lone
@@ -254,23 +267,10 @@ pub fn Skyline.name_at(self, bearing: F64) -> Text? {
   (@tallest_at(turn) else @corners[@corner_before(turn)]).name
 }
 
-// Every reading of 90 degrees touches the zenith, whatever its bearing, and no lower one does.
-pub fn Skyline.names_at_zenith(self) -> List<Text?> {
-  claim result.is_empty() == not @reaches_zenith()
-
-  @corners.filter(corner => corner.elevation == 90.0).map(corner => corner.name)
-}
-
-pub spec fn Skyline.reaches_zenith(self) -> Bool {
-  any corner in @corners { corner.elevation == 90.0 }
-}
-
 // Returns the name, if any, of each corner that hides a satellite as it goes from one direction to
-// another that's close by. The skyline is straight between corners, so if both directions are
-// clear, nothing else could hide it.
+// another that's close by, without crossing the zenith. The skyline is straight between corners, so
+// if both directions are clear, nothing else could hide it.
 pub fn Skyline.passed_behind(self, from: Look, to: Look) -> List<Text?> {
-  if earth.crosses_zenith(from, to) { return @names_at_zenith() }
-
   (start, end) = (@turn_to(from.bearing), @turn_to(to.bearing))
   @corners_between(min(start, end), max(start, end))
     .filter(corner => {
