@@ -11,6 +11,7 @@ import ./passes { Pass }
 import ./satellite { Satellite }
 import ./schedule { Search }
 import ./skyline { Skyline }
+import ./skyline_file
 import ./tle
 
 // So the claims of `run` cover all that the program does to files.
@@ -21,7 +22,7 @@ type Failure = bad_input(Text) | not_written(Text)
 
 fn read_skyline(path: Path, name: Str) -> Skyline {
   text = io.read_text(path) catch e { fail Failure.bad_input("{e.unquoted()}") }
-  skyline.parse(text) catch e { fail Failure.bad_input("{name}: {e}") }
+  skyline_file.parse(text) catch e { fail Failure.bad_input("{name}: {e}") }
 }
 
 fn read_orbit(given: Options) -> Orbit {

@@ -5,7 +5,7 @@ import ./passes { Pass }
 import ./sample_sets { only_set }
 import ./satellite { Satellite }
 import ./sky { Sky }
-import ./skyline
+import ./skyline_file
 
 // The satellite flies due east along the equator. It's 500 km over longitude 0 at second 0, which
 // is midnight in UTC.
@@ -22,7 +22,7 @@ pub fn equatorial_sky(readings: Str) -> Sky {
   Sky {
     orbit: :circle(equatorial),
     station: earth.Station(earth.Place { latitude: 0.0, longitude: 0.0 }, 0.0),
-    skyline: skyline.parse("bearing,elevation,name\n{readings}"),
+    skyline: skyline_file.parse("bearing,elevation,name\n{readings}"),
     declination: 0.0,
   }
 }

@@ -1,38 +1,26 @@
 // The outline of what stands around the station, as measured by compass and protractor.
-import csv
 import ./earth { Look }
 
 // A bearing within a millionth of a degree of a reading's is on it. The rest is for rounding.
 const bearing_margin = 1.001e-6
 
-type Bearing = F64 where 0.0 <= it <= 360.0, "has to be from 0 to 360"
-type Elevation = F64 where 0.0 <= it <= 90.0, "has to be from 0 to 90"
+pub type Bearing = F64 where 0.0 <= it <= 360.0, "has to be from 0 to 360"
+pub type Elevation = F64 where 0.0 <= it <= 90.0, "has to be from 0 to 90"
 
-// A decimal comma splits a number into two cells, which can push a number into the name's column.
-type Name = Text
-  where not is_number(it),
-    "can't be just a number, so write decimals with a point (240.5, not 240,5) or add a word to the name"
-
-fn is_number(text: Str) -> Bool {
-  digits = text.bytes.count(byte => byte.is_digit())
-  digits > 0 and text.size == digits + if text.has('.') { 1 } else { 0 }
-}
-
-// A row of the file. The name is of what stands between this reading and the next.
-data Reading { bearing: Bearing, elevation: Elevation, name: Name? }
-Reading is csv.Csv
+// The name is of what stands between this reading and the next.
+pub data Reading { bearing: Bearing, elevation: Elevation, name: Text? }
 
 // How far clockwise a bearing is from the first reading, in degrees.
 type Turn = F64 where 0.0 <= it < 360.0
 
 // `turn` is how far clockwise the corner is from the first one, in degrees.
-type Corner { turn: F64, elevation: Elevation, name: Text? }
+pub data Corner { turn: F64, elevation: Elevation, name: Text? }
 
 // The outline runs straight from corner to corner. The last corner is the first again, at a turn
 // of 360.
 pub type Skyline {
-  first_bearing: Bearing,
-  corners: List<Corner>,
+  pub readonly first_bearing: Bearing,
+  pub readonly corners: List<Corner>,
 
   // Every reading of 90 degrees touches the zenith, whatever its bearing, and no lower one does.
   // Their names are kept, since they're asked for in every second.
@@ -53,102 +41,37 @@ spec fn goes_clockwise(corners: [Corner]) -> Bool {
   }
 }
 
-pub type Problem = no_readings | not_clockwise(line: Int) | open_cell(line: Int)
+// A skyline whose readings are still being taken. They aren't sorted, because their order says
+// which side of a wall is the high one, and because a bearing that's out of order is most likely a
+// slip.
+pub type Survey { first: Reading, last_bearing: Bearing, laps: Int = 0, corners: List<Corner> }
+  claim goes_clockwise(@corners) and @corners[@corners.size - 1].turn <= 360.0
+  claim 0 <= @laps <= 2
+    and @corners[@corners.size - 1].turn == turn_between(@first.bearing, @last_bearing, @laps)
 
-Problem is Shown {
-  fn text(self) -> LogLine {
-    match self {
-      :no_readings => "there are no readings"
-      :not_clockwise(line) => "the readings have to go clockwise, once around, but by line {line} they've passed the first one"
-      :open_cell(line) => "a quote mark on line {line} opens a cell that doesn't end on that line. Keep each cell on one line, and write out what a ditto mark stands for"
-    }
-  }
+pub fn Survey.new(take first: Reading) -> Survey {
+  Survey { corners: [first.corner_at(0.0)], last_bearing: first.bearing, first }
 }
 
-// Readings aren't sorted, because their order says which side of a wall is the high one, and
-// because a bearing that's out of order is most likely a slip.
-pub fn parse(text: Str) -> Skyline {
-  check_each_line_is_a_row(text)
-  options = csv.RecordOptions { allow_missing: ["name"], trim_cells: true }
-  whole_rows = with_last_commas(without_repeated_headings(text))
-  var reader = csv.named_reader(whole_rows, ',')
-  reader.rename_columns(column_name)
-  if not reader.next() { fail Problem.no_readings }
+// Returns false if the reading would take the survey more than once around.
+pub fn Survey.add(edit self, reading: Reading) -> Bool {
+  proof turns_grow(@first.bearing, @last_bearing, reading.bearing, @laps)
+  laps = if reading.bearing < @last_bearing { @laps + 1 } else { @laps }
+  turn = turn_between(@first.bearing, reading.bearing, laps)
+  if turn > 360.0 { return false }
 
-  first = reader.decode<Reading>(options)
-  var corners: List<Corner> = [first.corner_at(0.0)]
-  var previous: Bearing = first.bearing, laps = 0
-  while reader.next() {
-    invariant goes_clockwise(corners) and corners[corners.size - 1].turn <= 360.0
-    invariant corners[corners.size - 1].turn == turn_between(first.bearing, previous, laps)
+  @corners.push(reading.corner_at(turn))
+  @last_bearing = reading.bearing
+  @laps = laps
+  true
+}
 
-    reading = reader.decode<Reading>(options)
-    proof turns_grow(first.bearing, previous, reading.bearing, laps)
-    if reading.bearing < previous { laps += 1 }
-    turn = turn_between(first.bearing, reading.bearing, laps)
-    if turn > 360.0 { fail Problem.not_clockwise(reader.line) }
-    corners.push(reading.corner_at(turn))
-    previous = reading.bearing
-  }
-
+pub fn Survey.finish(take self) -> Skyline {
+  Survey { first, corners: measured, .. } = take self
+  var corners = measured
   corners.push(first.corner_at(360.0))
   names_at_zenith = corners.filter(corner => corner.elevation == 90.0).map(corner => corner.name)
   Skyline { first_bearing: first.bearing, corners, names_at_zenith }
-}
-
-// CSV lets a quoted cell run over several lines, and it would swallow the readings on them. A lone
-// CR counts as a line's end here. Outside quotes, the reader refuses one.
-fn check_each_line_is_a_row(text: Str) {
-  for at, line in text.lines() {
-    _ = csv.rows(line.cut('\r').0, ',') catch e {
-      if e.kind == :unclosed_quote { fail Problem.open_cell(at + 1) }
-      fail csv.ParseError { ..e, line: at + 1 }
-    }
-  }
-}
-
-// The reader refuses a heading that's repeated, so an ignored one is told apart by a number. It
-// keeps its words, so that a refusal can still quote it.
-fn without_repeated_headings(text: Str) -> Text {
-  var reader = csv.reader(text, ','), seen = Set<Text>(), changes = List<csv.Change>()
-  if not reader.next() { return text }
-
-  for at, heading in reader.row {
-    if heading.is_empty() or not is_ignored(heading) { continue }
-    var distinct_heading = copy heading
-    while not seen.add(distinct_heading) { distinct_heading.add(" ({at + 1})") }
-    if distinct_heading != heading { changes.push(:set(reader.row_number, at, distinct_heading)) }
-  }
-
-  if changes.is_empty() { return text }
-  csv.with_changes(text, csv.Writer.for_programs(','), changes)
-}
-
-// Where name is the last column, gives a blank one to each row that's just one cell short. With
-// other columns it doesn't, since one of their numbers could then stand in for a forgotten one.
-// Every row stays on its line, so that a refusal points into the user's own file.
-fn with_last_commas(text: Str) -> Text {
-  var reader = csv.reader(text, ','), changes = List<csv.Change>()
-  if not reader.next() { return text }
-
-  last = reader.row.size - 1
-  if column_name(reader.row[last]) != "name" or reader.row.any(is_ignored) { return text }
-
-  // An empty value wouldn't add a cell, and a space is trimmed away when it's read.
-  while reader.next() {
-    if reader.row.size == last { changes.push(:set(reader.row_number, last, " ")) }
-  }
-
-  csv.with_changes(text, csv.Writer.for_programs(','), changes)
-}
-
-fn is_ignored(heading: Str) -> Bool {
-  not csv.column_names<Reading>().has(heading.trim().lower_ascii())
-}
-
-// Other headings are left as they are, so that columns called Note and note don't clash.
-fn column_name(heading: Str) -> Text {
-  if is_ignored(heading) { heading } else { heading.trim().lower_ascii() }
 }
 
 // `laps` is how many times north was passed on the way. Both branches are the same sum, written so
