@@ -28,10 +28,13 @@ Problem is Shown {
 }
 
 pub fn parse(text: Str) -> Skyline {
-  check_each_line_is_a_row(text)
-  whole_rows = with_last_commas(without_repeated_headings(text))
-  var reader = csv.named_reader(whole_rows, ',')
-  reader.rename_columns(column_name)
+  // This comes first, since a cell that has swallowed some lines can look like any other fault.
+  if text.has('"') { check_each_line_is_a_row(text) }
+
+  var reader = csv.named_reader(mended(text), ',')
+
+  // Other headings are left as they are, so that columns called Note and note don't clash.
+  reader.rename_columns(heading => column_called(heading) else copy heading)
   if not reader.next() { fail Problem.no_readings }
 
   var survey = Survey(current_reading(reader))
@@ -59,46 +62,56 @@ fn check_each_line_is_a_row(text: Str) {
   }
 }
 
-// The reader refuses a heading that's repeated, so an ignored one is told apart by a number. It
-// keeps its words, so that a refusal can still quote it.
-fn without_repeated_headings(text: Str) -> Text {
-  var reader = csv.reader(text, ','), seen = Set<Text>(), changes = List<csv.Change>()
+// Returns the column of a Row that has this heading, or none if it's one to ignore.
+fn column_called(heading: Str) -> Text? {
+  name = heading.trim().lower_ascii()
+  if csv.column_names<Row>().has(name) { name } else { none }
+}
+
+// The reader refuses two things that a skyline may have. The header says which of them this file
+// can have, and it's never both. Every row stays on its line, so that a refusal points into the
+// user's own file.
+fn mended(text: Str) -> Text {
+  var reader = csv.reader(text, ',')
   if not reader.next() { return text }
 
-  for at, heading in reader.row {
-    if heading.is_empty() or not is_ignored(heading) { continue }
-    var distinct_heading = copy heading
-    while not seen.add(distinct_heading) { distinct_heading.add(" ({at + 1})") }
-    if distinct_heading != heading { changes.push(:set(reader.row_number, at, distinct_heading)) }
+  // With ignored columns, a row needs every comma, since one of their numbers could otherwise stand
+  // in for a forgotten one.
+  columns = reader.row.map(column_called)
+  changes = if columns.has(none) {
+    distinct_headings(reader)
+  } else if columns[columns.size - 1] == "name" {
+    blank_names(edit reader)
+  } else {
+    []
   }
 
   if changes.is_empty() { return text }
   csv.with_changes(text, csv.Writer.for_programs(','), changes)
 }
 
-// Where name is the last column, gives a blank one to each row that's just one cell short. With
-// other columns it doesn't, since one of their numbers could then stand in for a forgotten one.
-// Every row stays on its line, so that a refusal points into the user's own file.
-fn with_last_commas(text: Str) -> Text {
-  var reader = csv.reader(text, ','), changes = List<csv.Change>()
-  if not reader.next() { return text }
+// Tells apart the repeats of an ignored heading by a number. Each keeps its words, so that a
+// refusal can still quote it.
+fn distinct_headings(header: csv.Reader) -> List<csv.Change> {
+  var seen = Set<Text>(), changes = List<csv.Change>()
+  for at, heading in header.row {
+    if heading.is_empty() or column_called(heading) is not none { continue }
+    var distinct_heading = copy heading
+    while not seen.add(distinct_heading) { distinct_heading.add(" ({at + 1})") }
+    if distinct_heading != heading { changes.push(:set(header.row_number, at, distinct_heading)) }
+  }
 
+  changes
+}
+
+// Reads on from the header, and gives a blank name to each row that's just one cell short. An empty
+// value wouldn't add a cell, and a space is trimmed away when it's read.
+fn blank_names(edit reader: csv.Reader) -> List<csv.Change> {
   last = reader.row.size - 1
-  if column_name(reader.row[last]) != "name" or reader.row.any(is_ignored) { return text }
-
-  // An empty value wouldn't add a cell, and a space is trimmed away when it's read.
+  var changes = List<csv.Change>()
   while reader.next() {
     if reader.row.size == last { changes.push(:set(reader.row_number, last, " ")) }
   }
 
-  csv.with_changes(text, csv.Writer.for_programs(','), changes)
-}
-
-fn is_ignored(heading: Str) -> Bool {
-  not csv.column_names<Row>().has(heading.trim().lower_ascii())
-}
-
-// Other headings are left as they are, so that columns called Note and note don't clash.
-fn column_name(heading: Str) -> Text {
-  if is_ignored(heading) { heading } else { heading.trim().lower_ascii() }
+  changes
 }

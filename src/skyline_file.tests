@@ -211,6 +211,11 @@ test "a bad survey is refused" {
   expect parse("bearing,elevation\n{row}") fails csv.RecordError { .. }
 }
 
+test "a cell that runs onto another line is reported before any other fault" {
+  (header, fault) = (each("name", "name,note,note"), each("0,91,", "0", "0,5,\r1"))
+  expect parse("bearing,elevation,{header}\n{fault}\n10,5,\"\n") fails Problem.open_cell(3)
+}
+
 test "a damaged file is refused or gives a skyline all the way round" (
   position: u8,
   new_byte: u8?,
