@@ -174,8 +174,11 @@ fn slope_at(left: Corner, right: Corner, turn: Turn) -> F64 {
 
   share = (turn - left.turn) / (right.turn - left.turn)
   prove 0.0 <= share <= 1.0
-  left.elevation + (right.elevation - left.elevation) * share
+  part_way(left.elevation, right.elevation, share)
 }
+
+// Returns the value that's this share of the way along a straight line.
+fn part_way(from: F64, to: F64, share: F64) -> F64 { from + (to - from) * share }
 
 // This leaves a billionth of a degree for rounding.
 spec fn is_between(elevation: F64, left: Corner, right: Corner) -> Bool {
@@ -198,7 +201,7 @@ pub fn Skyline.passed_behind(self, from: Look, to: Look) -> List<Text?> {
   @corners_between(min(start, end), max(start, end))
     .filter(corner => {
       share = degrees_apart(start, corner.turn) / degrees_apart(start, end)
-      from.elevation + (to.elevation - from.elevation) * share <= corner.elevation
+      part_way(from.elevation, to.elevation, share) <= corner.elevation
     })
     .map(corner => corner.name)
 }
@@ -239,12 +242,8 @@ pub fn Skyline.outline(self) -> List<(F64, F64)> {
     steps = (right.turn - left.turn).to_int(0, 360) else panic("corners are in order")
     for step in 0..=steps {
       share = F64(step) / F64(steps + 1)
-      points.push(
-        (
-          @first_bearing + left.turn + (right.turn - left.turn) * share,
-          left.elevation + (right.elevation - left.elevation) * share,
-        )
-      )
+      bearing = @first_bearing + left.turn + (right.turn - left.turn) * share
+      points.push((bearing, part_way(left.elevation, right.elevation, share)))
     }
   }
 
