@@ -1,9 +1,10 @@
 // Saving cards, and what becomes of their folder.
 import server/scenarios { CommandResult, check_concurrent, read_file, set_disk_fault, write_file }
 import ../main {
-  eastward, first_card, in_nairobi, late_evening, nairobi_roof, on_equator, overhead, passcards,
-  refusal, saved_card, second_card, with_tool,
+  day_from_six, eastward, first_card, follow, in_nairobi, late_evening, nairobi_roof, on_equator,
+  overhead, passcards, refusal, saved_card, second_card, with_tool,
 }
+import ../sample_sets { kipepeo }
 import ../shapes
 
 test "only a usable pass is saved, and midnight doesn't split its card" with scenarios {
@@ -76,6 +77,49 @@ test "--replace leaves no stale card, and deletes nothing else" with scenarios {
     expect read_file(first_card)?.contains("Card 1 of 1") == true
     expect read_file(second_card) is none
     for path in others { expect read_file(path) == "mine" }
+  })
+}
+
+test "a pass that falls a second short loses its card, but only to --replace" with scenarios {
+  sets = "KIPEPEO-1\n{kipepeo}"
+  paths = ["cards/pass-2027-01-07-231946.svg", "cards/pass-2027-01-08-111148.svg"]
+  with_tool(() => {
+    expect follow(sets, "{day_from_six} --min-clear 135s") == CommandResult {
+      stdout: """
+        KIPEPEO-1 (99001), elements of 2027-01-06T15:49:08+03:00.
+
+        Date        Rise      Set       Peak  Length  Clear  Blocked  Unbroken  Card
+        2027-01-07  23:19:46  23:31:18   62°   692 s  409 s    283 s     346 s  1
+        2027-01-08  00:57:06  01:01:07    1°   241 s    0 s    241 s       0 s  none
+        2027-01-08  11:11:48  11:23:08   46°   680 s  264 s    416 s     135 s  2
+        2027-01-08  12:48:15  12:53:56    3°   341 s    0 s    341 s       0 s  none
+
+        2 cards from 4 passes. A card needs 135 s clear without a break. Times are UTC+03:00.
+
+        """,
+    }
+
+    both = paths.filter_map(path => read_file(path))
+    refused = follow(sets, "{day_from_six} --min-clear 136s")
+    expect (refused.exit_code, refused.stdout) == (2, "") and refused.stderr.contains("--replace")
+    expect both.size == 2 and paths.filter_map(path => read_file(path)) == both
+
+    expect follow(sets, "{day_from_six} --min-clear 136s --replace") == CommandResult {
+      stdout: """
+        KIPEPEO-1 (99001), elements of 2027-01-06T15:49:08+03:00.
+
+        Date        Rise      Set       Peak  Length  Clear  Blocked  Unbroken  Card
+        2027-01-07  23:19:46  23:31:18   62°   692 s  409 s    283 s     346 s  1
+        2027-01-08  00:57:06  01:01:07    1°   241 s    0 s    241 s       0 s  none
+        2027-01-08  11:11:48  11:23:08   46°   680 s  264 s    416 s     135 s  none
+        2027-01-08  12:48:15  12:53:56    3°   341 s    0 s    341 s       0 s  none
+
+        1 card from 4 passes. A card needs 136 s clear without a break. Times are UTC+03:00.
+
+        """,
+    }
+
+    expect paths.filter(path => read_file(path) is not none) == paths[..1]
   })
 }
 

@@ -107,6 +107,25 @@ test "a pass that's partly within the hours has the same row and the same card" 
   })
 }
 
+test "passes that are under way as the hours begin and end are both kept" with scenarios {
+  with_tool(() => {
+    expect follow("KIPEPEO-1\n{kipepeo}", "{day_from_six} --hours 11:23-23:20") == CommandResult {
+      stdout: """
+        KIPEPEO-1 (99001), elements of 2027-01-06T15:49:08+03:00.
+
+        Date        Rise      Set       Peak  Length  Clear  Blocked  Unbroken  Card
+        2027-01-07  23:19:46  23:31:18   62°   692 s  409 s    283 s     346 s  1
+        2027-01-08  11:11:48  11:23:08   46°   680 s  264 s    416 s     135 s  2
+        2027-01-08  12:48:15  12:53:56    3°   341 s    0 s    341 s       0 s  none
+
+        2 cards from 3 passes. A card needs 120 s clear without a break. Times are UTC+03:00.
+        Only 11:23 to 23:20 each day was searched.
+
+        """,
+    }
+  })
+}
+
 test "only the passes within the hours are counted as mistimed" with scenarios {
   search = "--start 2027-01-13T06:00:00+03:00 --span 48h --hours 08:00-18:00"
   with_tool(() => {

@@ -68,6 +68,31 @@ test "a name may be quoted within its line, and may have digits" with scenarios 
   })
 }
 
+test "a spreadsheet's file is read, with its mark, its blank line and its notes" with scenarios {
+  with_tool(() => {
+    write_file(
+      "roof.csv",
+      "\u{feff}Note,NAME,Elevation,Note, bearing\r\n12,,4,,0\r\n\r\n,,4,7,240\r\n,\"Mast, east\",60,,240\r\nx,,4,y,240\r\n",
+    )
+    expect passcards("{from_the_roof} --span 24h --out cards") == CommandResult {
+      stdout: """
+        Date        Rise      Set          Peak  Length  Clear  Blocked  Unbroken  Card
+        2027-01-07  23:53:51  00:05:33+1d   37°   702 s  581 s    121 s     321 s  1
+        2027-01-08  10:19:23  10:27:21       6°   478 s  265 s    213 s     265 s  2
+        2027-01-08  11:51:55  12:03:35      35°   700 s  577 s    123 s     371 s  3
+        2027-01-08  22:16:18  22:23:50       5°   452 s  212 s    240 s     212 s  4
+
+        4 cards from 4 passes. A card needs 120 s clear without a break. Times are UTC+03:00.
+
+        """,
+    }
+
+    for stamp in ["2027-01-07-235351", "2027-01-08-115155"] {
+      expect saved_card(stamp).contains("blocked for 1 s by Mast, east")
+    }
+  })
+}
+
 test "a bad skyline is reported with its file and line" with scenarios {
   given = "{eastward} {on_equator} {two_hours}"
   with_tool(() => {
