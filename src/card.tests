@@ -1,8 +1,8 @@
 import ./earth
 import ./orbit { Circle, Orbit }
-import ./sample_sets { kipepeo }
-import ./samples { equatorial, equatorial_sky, name_from, pass_at_zero, sky_of_set }
-import ./shapes
+import ./sample_sets { kipepeo, kipepeo_epoch }
+import ./samples { equatorial, equatorial_sky, library, name_from, pass_at_zero, sky_of_set }
+import ./shapes { headlines }
 import ./sky { Sky }
 
 fn card_at_zero(sky: Sky) -> Text {
@@ -117,7 +117,7 @@ fn printed_notes(svg: Str) -> Text {
 }
 
 test "the table's words say when the satellite is blocked, even in black and white" {
-  svg = card_at_zero(equatorial_sky("80,0,\n80,30,Library\n100,30,\n100,0,"))
+  svg = card_at_zero(equatorial_sky(library))
   expect printed_notes(svg) == """
     02:53:49 rises, clear for 483 s
     02:54:00 clear
@@ -199,9 +199,6 @@ test "the small print stays on the card when its numbers were pasted from a calc
   shapes.expect_table_to_fit(svg)
 }
 
-// KIPEPEO-1's epoch is 2027-01-06T12:49:08.627Z.
-const kipepeo_epoch = 1_799_239_748
-
 // Returns the card of the first pass that's under way in the day after `from`.
 fn card_of_set(set: Str, from: Int) -> Text {
   search = Search {
@@ -219,10 +216,6 @@ test "a set's small print has its epoch in place of a circle's numbers" {
   expect shapes.small_print(card_of_set(kipepeo, kipepeo_epoch)).map(line => line.words) == [
     "Elements of 2027-01-06T15:49:08+03:00. Seen from -1.2795°, 36.8165°. Bearings are from true north.",
   ]
-}
-
-fn headlines(svg: Str) -> List<Text> {
-  shapes.find(svg, "text", "satellite").map(line => line.plain_words())
 }
 
 test "a set's card names its satellite, and a circle's names none" {

@@ -1,5 +1,5 @@
 import ./orbit { Circle }
-import ./samples { equatorial, equatorial_sky, pass_at_zero }
+import ./samples { equatorial, equatorial_sky, library, pass_at_zero }
 import ./shapes
 
 fn drawn(readings: Str) -> Text {
@@ -14,14 +14,14 @@ test "north is up, east is right, and the zenith is in the middle" {
 }
 
 test "the track turns from clear to blocked at the roof" {
-  svg = drawn("80,0,\n80,30,Library\n100,30,\n100,0,")
+  svg = drawn(library)
   expect svg.contains("<path class='clear-track' d='M-270,0 ")
   expect svg.contains(" 180.8,0'/>\n<path class='blocked-track' d='M180.8,0 ")
   expect (svg.count("clear-mark"), svg.count("blocked-mark")) == (8, 5)
 }
 
 test "the minutes and the buildings are labelled" {
-  svg = drawn("80,0,\n80,30,Library\n100,30,\n100,0,")
+  svg = drawn(library)
   expect svg.contains(">{each("23:54", "23:59", "00:00", "00:03", "rise", "set", "30°")}</text>")
   expect drawn("10,0,\n10,30,Library\n50,30,\n50,0,").contains(">Library</text>")
 }

@@ -1,5 +1,6 @@
 // What the tests in command/ share. They run the whole command, and have a file for each subject.
 import server/scenarios { CommandResult, read_file, run_command, write_file }
+import ./samples { library }
 
 // The satellite flies east along the equator, and is over longitude 0 at midnight. It comes round
 // again every 6,077 seconds. The Library in east.csv hides the end of each pass.
@@ -38,7 +39,7 @@ pub const campus = """
 
 // Runs the scene on a simulated machine that has the real main.
 pub fn with_tool(scene: fn()) {
-  east = "bearing,elevation,name\n80,0,\n80,30,Library\n100,30,\n100,0,\n"
+  east = "bearing,elevation,name\n{library}\n"
   scenarios.run(main, autostart: false, files: [("east.csv", east)], scene)
 }
 

@@ -1,10 +1,10 @@
 import ./orbit
-import ./samples { clear_pass, equatorial, equatorial_sky, pass_at_zero }
+import ./samples { clear_pass, equatorial, equatorial_sky, library, pass_at_zero }
 
 const utc = Zone { offset: 0 }
 
 test "the table has each minute and each event, once and in order" {
-  sky = equatorial_sky("80,0,\n80,30,Library\n100,30,\n100,0,")
+  sky = equatorial_sky(library)
   found = rows(sky, pass_at_zero(sky), utc)
   expect found.map(row => row.second)
     == [-371, -360, -300, -240, -180, -120, -60, 0, 60, 112, 120, 180, 240, 300, 360, 372]
@@ -60,13 +60,13 @@ fn blockages(sky: Sky) -> List<Text> {
     .map(stretch => describe(sky, stretch))
 }
 
-type Tenths = Int where 0 <= it <= 9
+type TenthOfSecond = Int where 0 <= it <= 9
 type Aside = Int where 10 <= it <= 170
 type LowOrbit = Int where 100 <= it <= 800
 
 test "crossing the zenith is blocked for a second by 90 degrees on either side, and by no less" (
   altitude: LowOrbit,
-  tenths: Tenths,
+  tenths: TenthOfSecond,
   aside: Aside,
 ) {
   bearing = (90 + each(-aside, aside)).floor_mod(360)
@@ -138,14 +138,14 @@ test "marks fall on the local clock's round times" {
 }
 
 test "no two marks of a pass have the same label" {
-  pass = clear_pass(each(86_400, 86_401, 3 * 86_400))
+  pass = clear_pass(0, each(86_400, 86_401, 3 * 86_400))
   labels = marks(pass, utc).map(second => mark_label(pass, utc, second))
   expect Set.of(labels).size == labels.size
 }
 
 test "a mark says which day it's on only in a pass of over a day" {
   nairobi = Zone { offset: 180 }
-  expect mark_label(clear_pass(86_400), nairobi, 22 * 3600) == "01:00"
-  expect mark_label(clear_pass(86_401), nairobi, 22 * 3600) == "01:00+1d"
-  expect mark_label(clear_pass(86_401), nairobi, 3600) == "04:00"
+  expect mark_label(clear_pass(0, 86_400), nairobi, 22 * 3600) == "01:00"
+  expect mark_label(clear_pass(0, 86_401), nairobi, 22 * 3600) == "01:00+1d"
+  expect mark_label(clear_pass(0, 86_401), nairobi, 3600) == "04:00"
 }

@@ -7,6 +7,9 @@ pub const kipepeo = """
 
   """
 
+// This is 2027-01-06T12:49:08Z, the second in which KIPEPEO-1's epoch falls.
+pub const kipepeo_epoch = 1_799_239_748
+
 pub const twiga = """
   1 A0002U 26001A   27007.10000000  .00002000  00000+0  31000-3 0  9996
   2 A0002  51.6402 201.3377 0006120  40.1000 320.0500 15.50210044 12341

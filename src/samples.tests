@@ -1,4 +1,4 @@
-// Skies that the tests of several modules share.
+// Skies, skylines and passes that the tests of several modules share.
 import ./earth
 import ./orbit
 import ./passes { Pass }
@@ -15,6 +15,15 @@ pub const equatorial = orbit.Circle {
   node: earth.turn_at(0),
   phase: 0.0,
   epoch: 0,
+}
+
+// It stands due east, from 80 to 100 degrees, so it hides the end of an equatorial pass.
+pub const library = "80,0,\n80,30,Library\n100,30,\n100,0,"
+
+// Joins a skyline's rows, in a survey that begins at any of them.
+pub fn starting_anywhere(rows: [Text], start: u8) -> Text {
+  cut = Int(start) % rows.size
+  (rows[cut..] + rows[..cut]).join("")
 }
 
 // The station is at latitude 0 and longitude 0.
@@ -41,9 +50,9 @@ pub fn pass_at_zero(sky: Sky) -> Pass {
   passes.find(0, 1, 1_000_000, second => sky.sight_at(second))[0]
 }
 
-// Returns a pass that's clear for this many seconds from 0, with no sky behind it.
-pub fn clear_pass(seconds: Int) -> Pass {
-  passes.find(0, 1, Size(seconds), second => if 0 <= second < seconds {
+// Returns a pass that's all clear, with no sky behind it.
+pub fn clear_pass(rise: Int, set: Int) -> Pass {
+  passes.find(rise, rise + 1, Size(set - rise), second => if rise <= second < set {
     :clear
   } else {
     :below_horizon

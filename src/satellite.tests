@@ -1,4 +1,5 @@
 import ./sample_sets { edited, jiwe, kipepeo, only_set, vanguard }
+import ./samples { clear_pass }
 
 const day = 86_400
 
@@ -6,14 +7,6 @@ const day = 86_400
 const noon = 1_799_236_800
 
 fn from(set: Str) -> Satellite { Satellite(only_set(set)) }
-
-fn pass_between(rise: Int, set: Int) -> Pass {
-  passes.find(rise, rise + 1, 10_000, second => if rise <= second < set {
-    :clear
-  } else {
-    :below_horizon
-  })[0]
-}
 
 test "a satellite is called by its name, if it has one, and its number" {
   expect from("Vanguard 1\n{vanguard}").title() == "Vanguard 1 (00005)"
@@ -49,7 +42,7 @@ test "a pass may be mistimed if it rises over 7 days from the epoch, either way"
     (".50000001", noon - 7 * day, true),
     (".49999999", noon + 7 * day, true),
   )
-  expect from(edited(kipepeo, ".53412763", fraction)).may_mistime(pass_between(rise, rise + 600))
+  expect from(edited(kipepeo, ".53412763", fraction)).may_mistime(clear_pass(rise, rise + 600))
     == expected
 }
 
@@ -88,8 +81,8 @@ test "a satellite has come down from the first second that it's under 100 km" {
   down = first_second_down(satellite, noon, noon + 20 * day)
   expect satellite.position_at(down - 1).length() >= 6478.137
   expect 6478.0 < satellite.position_at(down).length() < 6478.137
-  expect satellite.check_pass(pass_between(down - 100, down + 100)) fails :come_down(_)
-  satellite.check_pass(pass_between(down - 100, down - 2))
+  expect satellite.check_pass(clear_pass(down - 100, down + 100)) fails :come_down(_)
+  satellite.check_pass(clear_pass(down - 100, down - 2))
 }
 
 // It's at its apogee at the epoch, and is back there each 91 minutes.

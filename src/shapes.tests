@@ -101,6 +101,11 @@ pub fn is_filled(outlines: [List<Vec2<F64>>], point: Vec2<F64>) -> Bool {
   is_inside
 }
 
+// Returns the lines that a set adds to a card's heading.
+pub fn headlines(svg: Str) -> List<Text> {
+  find(svg, "text", "satellite").map(line => line.plain_words())
+}
+
 // Returns its lines, which are the last words on a card.
 pub fn small_print(svg: Str) -> List<Shape> {
   lines = find(svg, "text", "small")

@@ -1,5 +1,5 @@
 import ./orbit { Circle }
-import ./samples { equatorial, equatorial_sky, pass_at_zero }
+import ./samples { equatorial, equatorial_sky, library, pass_at_zero, starting_anywhere }
 
 // From the horizon to the zenith is acos(6378.137 / 6878.137) = 21.981 degrees of orbit, and the
 // satellite gains 0.059236 degrees a second on the ground, so that takes 371.1 seconds.
@@ -14,7 +14,7 @@ test "an overhead pass lasts as long as it does on paper" {
 
 // At an elevation of 30 degrees, it's 6.575 degrees of orbit from the zenith, or 111.01 seconds.
 test "a building in the east hides the end of the pass" {
-  pass = pass_at_zero(equatorial_sky("80,0,\n80,30,\n100,30,\n100,0,"))
+  pass = pass_at_zero(equatorial_sky(library))
   expect pass.stretches.map(stretch => (stretch.is_clear, Int(stretch.end)))
     == [(true, 112), (false, 372)]
 }
@@ -29,7 +29,7 @@ test "the skyline and the pointing both go by the compass" {
 type Tilt = Int where 30 <= it <= 150
 type Miss = Int where -8 <= it <= 8
 type NearPeak = Int where -200 <= it <= 200
-type Tenths = Int where 1 <= it <= 9
+type TenthBetweenSeconds = Int where 1 <= it <= 9
 type Degrees = Int where -180 <= it < 180
 
 // Returns where the satellite is part of the way through a second, by moving its orbit on.
@@ -40,11 +40,19 @@ fn look_within(sky: Sky, second: Int, share: F64) -> Look {
   Sky { ..sky, orbit: :circle(Circle { ..circle, phase, node }) }.look_at(second)
 }
 
+// Returns a skyline of these readings, in a survey that begins at any of them.
+fn surveyed(readings: [(F64, F64, Str)], start: u8) -> Skyline {
+  rows = readings
+    .sorted_by(reading => reading.0.floor_mod(360.0))
+    .map(((bearing, up, name)) => "{bearing.floor_mod(360.0)},{up},{name}\n")
+  equatorial_sky(starting_anywhere(rows, start)).skyline
+}
+
 test "a mast blocks just the second in which it hides the satellite, however thin it is" (
   tilt: Tilt,
   miss: Miss,
   second: NearPeak,
-  tenths: Tenths,
+  tenths: TenthBetweenSeconds,
   declination: Degrees,
   other_reading: Degrees,
   start: u8,
@@ -62,27 +70,19 @@ test "a mast blocks just the second in which it hides the satellite, however thi
 
   look = look_within(open, second, F64(tenths) / 10.0)
   top = look.elevation + if is_taller { 0.05 } else { -0.05 }
-  readings = [
-    (look.bearing, 0.0),
-    (look.bearing, top),
-    (look.bearing, 0.0),
-    (F64(other_reading + 180), 0.0),
-  ]
-  rows = readings.sorted_by(reading => reading.0).map(((bearing, up)) => "{bearing},{up},\n")
-  cut = Int(start) % rows.size
-  sky = Sky { ..open, skyline: equatorial_sky((rows[cut..] + rows[..cut]).join("")).skyline }
+  skyline = surveyed(
+    [
+      (look.bearing, 0.0, ""),
+      (look.bearing, top, ""),
+      (look.bearing, 0.0, ""),
+      (F64(other_reading + 180), 0.0, ""),
+    ],
+    start,
+  )
+  sky = Sky { ..open, skyline }
 
   expect (sky.sight_at(second) == :blocked) == is_taller
   expect sky.sight_at(second - 1) == :clear and sky.sight_at(second + 1) == :clear
-}
-
-// Returns a skyline of these readings, in a survey that begins at any of them.
-fn surveyed(readings: [(F64, F64, Str)], start: u8) -> Skyline {
-  rows = readings
-    .sorted_by(reading => reading.0.floor_mod(360.0))
-    .map(((bearing, up, name)) => "{bearing.floor_mod(360.0)},{up},{name}\n")
-  cut = Int(start) % rows.size
-  equatorial_sky((rows[cut..] + rows[..cut]).join("")).skyline
 }
 
 type Lap = Int where 0 <= it < 20

@@ -1,3 +1,4 @@
+import ./samples { starting_anywhere }
 import ./skyline_file { parse }
 
 fn measured(rows: Str) -> Skyline { parse("bearing,elevation\n{rows}") }
@@ -43,22 +44,21 @@ test "a landmark's readings share one label" {
   expect skyline.landmarks() == [("Hall", 30.0), ("Hills", 335.0)]
 }
 
-type Tenths = Int where 0 <= it < 3600
+type BearingInTenths = Int where 0 <= it < 3600
 type Height = Int where 0 <= it <= 90
 
 test "it doesn't matter where the survey starts" (
-  points: List<(Tenths, Height)>,
+  points: List<(BearingInTenths, Height)>,
   start: u8,
-  probe: Tenths,
+  probe: BearingInTenths,
 ) {
   var readings = points.sorted_by(point => point.0)
   readings.dedup_by(point => point.0)
   if readings.is_empty() { return }
 
   rows = readings.map(((tenths, height)) => "{F64(tenths) / 10.0},{height}\n")
-  cut = Int(start) % rows.size
   from_north = measured(rows.join(""))
-  from_elsewhere = measured(rows[cut..].join("") + rows[..cut].join(""))
+  from_elsewhere = measured(starting_anywhere(rows, start))
   bearing = F64(probe) / 10.0
   expect from_elsewhere.elevation_at(bearing).is_near(from_north.elevation_at(bearing), 1e-6)
   for (tenths, height) in readings {
@@ -68,18 +68,17 @@ test "it doesn't matter where the survey starts" (
 
 // So few bearings make many walls. Most of them round, and north is there as both 0 and 360.
 const few_bearings = [0.0, 0.1, 33.3, 180.7, 359.9, 360.0]
-type Few = Int where 0 <= it < 6
+type WhichBearing = Int where 0 <= it < 6
 
 test "the edge of a wall is as high as its top, wherever the survey starts" (
-  points: List<(Few, Height)>,
+  points: List<(WhichBearing, Height)>,
   start: u8,
 ) {
   if points.is_empty() { return }
 
   readings = points.sorted_by(point => point.0)
   rows = readings.map(((which, height)) => "{few_bearings[which]},{height}\n")
-  cut = Int(start) % rows.size
-  skyline = measured(rows[cut..].join("") + rows[..cut].join(""))
+  skyline = measured(starting_anywhere(rows, start))
   for (which, _) in readings {
     bearing = few_bearings[which] % 360.0
     heights =

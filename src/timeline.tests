@@ -1,8 +1,8 @@
-import ./samples { equatorial_sky, pass_at_zero }
+import ./samples { equatorial_sky, library, pass_at_zero }
 import ./shapes
 
 test "the stretches share the bar by their lengths" {
-  pass = pass_at_zero(equatorial_sky("80,0,\n80,30,\n100,30,\n100,0,"))
+  pass = pass_at_zero(equatorial_sky(library))
   svg = draw(pass, Zone { offset: 0 }).xml()
   expect svg.contains("<rect class='clear-bar' x='0' y='0' width='400.4'")
   expect svg.contains("<rect class='blocked-bar' x='400.4' y='0' width='215.6'")
@@ -23,7 +23,7 @@ test "each tick is at its minute, with the local time below it" {
 }
 
 test "each stretch's length is written on its own bar" {
-  pass = pass_at_zero(equatorial_sky("80,0,\n80,30,\n100,30,\n100,0,"))
+  pass = pass_at_zero(equatorial_sky(library))
   (class, words, x) = each(("on-clear", "483 s", 200.2), ("on-blocked", "260 s", 508.2))
   labels = shapes.find(draw(pass, Zone { offset: 0 }).xml(), "text", class)
   expect labels.map(label => (label.words, label.centre().x)) == [(words, x)]

@@ -7,6 +7,8 @@ import itertools
 import xml.etree.ElementTree as ElementTree
 from math import radians
 
+from sky_model import SetSurvey
+
 SIGHTS = {"o": "clear", "#": "blocked", ".": "below_horizon"}
 MARK_MINUTES = [1, 2, 5, 10, 15, 30, 60, 120, 180, 360, 720]
 
@@ -80,7 +82,8 @@ class Card:
         self.check_track("disc", lambda second: on_disc(*self.survey.look(second)[:2]))
         scale = 120 / self.survey.reach(self.rise, self.end)
         self.check_track("map", lambda second: scale * polar(*self.survey.ground(second)))
-        self.check_caption()
+        if isinstance(self.survey, SetSurvey):
+            self.check_set_caption()
 
     def check_heading(self, number, total):
         first, sights = self.survey.local(self.rise), self.sights
@@ -98,9 +101,7 @@ class Card:
         assert key[:8] == ["clear-track", "clear", "blocked-track", "blocked",
                            "buildings", "skyline", "clear-mark", every]
 
-    def check_caption(self):
-        if not self.survey.headlines(self.rise):
-            return
+    def check_set_caption(self):
         _, rises, sets, *_ = with_class(self.part("caption"), "small")
         for line, verb, second in [(rises, "Rises", self.rise), (sets, "Sets", self.end)]:
             km = int(line.text.removeprefix(f"{verb} about ").removesuffix(" km out."))

@@ -8,8 +8,8 @@ from collections import Counter
 from concurrent.futures import ProcessPoolExecutor
 from pathlib import Path
 
-from cross_check import hovering_survey, odd_survey, run_program, set_survey
 from sky_model import SetSurvey
+from surveys import hovering_survey, odd_survey, run_program, set_survey
 
 KINDS = {
     "hours": (lambda rng: odd_survey(rng, 100, 1500, 30 * 3600), 40),

@@ -5,7 +5,7 @@ import ../main {
   with_tool,
 }
 import ../sample_sets { jiwe, kipepeo, twiga, vanguard }
-import ../shapes
+import ../shapes { headlines }
 
 const example_set: Str = embed "../../examples/kipepeo.tle"
 
@@ -32,10 +32,6 @@ const download = """
 
 const damaged = "TWIGA\n{twiga}\nKIPEPEO-1\n{kipepeo.replace("97.4123", "97.4128")}"
 
-fn headlines(stamp: Str) -> List<Text> {
-  shapes.find(saved_card(stamp), "text", "satellite").map(line => line.words)
-}
-
 test "a named set gives its list and its cards" with scenarios {
   with_tool(() => {
     expect follow("KIPEPEO-1\n{kipepeo}", day_from_six) == CommandResult {
@@ -53,7 +49,7 @@ test "a named set gives its list and its cards" with scenarios {
         """,
     }
 
-    expect headlines("2027-01-07-231946") == ["KIPEPEO-1 (99001)"]
+    expect headlines(saved_card("2027-01-07-231946")) == ["KIPEPEO-1 (99001)"]
   })
 }
 
@@ -117,8 +113,8 @@ test "the nearest set serves, and passes over 7 days from it are marked" with sc
           """,
       }
 
-    expect headlines("2027-01-13-111833") == ["KIPEPEO-1 (99001)"]
-    expect headlines("2027-01-13-230921")
+    expect headlines(saved_card("2027-01-13-111833")) == ["KIPEPEO-1 (99001)"]
+    expect headlines(saved_card("2027-01-13-230921"))
       == ["KIPEPEO-1 (99001)", "Over 7 days from the epoch: may be mistimed"]
   })
 }
