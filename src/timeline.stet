@@ -6,7 +6,7 @@ import ./local_time { Zone }
 import ./passes { Pass }
 import ./pointing
 
-const width = 616.0
+pub const width = 616.0
 const height = 20.0
 
 // The room that each character of a label such as 23:55 needs.
