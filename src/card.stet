@@ -9,7 +9,7 @@ import ./orbit { Orbit }
 import ./passes { Pass }
 import ./pointing { Row }
 import ./satellite
-import ./schedule { Search }
+import ./search { Search }
 import ./timeline
 
 const style: Html = embed "card_style.html"

@@ -4,7 +4,7 @@ import io
 import ./card
 import ./local_time { is_in_calendar }
 import ./passes { Pass }
-import ./schedule { Search }
+import ./search { Search }
 
 pub data HasEarlierCards {}
 

@@ -5,11 +5,12 @@ import io
 import system
 import ./card_folder { HasEarlierCards }
 import ./catalogue
+import ./listing
 import ./options { Options }
 import ./orbit { Orbit }
 import ./passes { Pass }
 import ./satellite { Satellite }
-import ./schedule { Search }
+import ./search { Search, overrun_days }
 import ./skyline { Skyline }
 import ./skyline_file
 import ./tle
@@ -50,7 +51,7 @@ fn find_within_limits(search: Search) -> List<Pass> {
 
   found = search.find_passes() catch _ {
     fail Failure.bad_input(
-      "the satellite stays up for over {schedule.overrun_days} days beyond the search, so it has no whole pass to follow"
+      "the satellite stays up for over {overrun_days} days beyond the search, so it has no whole pass to follow"
     )
   }
 
@@ -137,7 +138,7 @@ fn run(given: Options) {
 
   // Nothing is saved or listed beyond a set's limits.
   claim before card_folder.save(_, search, found, _) { is_within_limits(search, found) }
-  claim before Search.listing(search, found) { is_within_limits(search, found) }
+  claim before listing.text(search, found) { is_within_limits(search, found) }
 
   // Nor do the hours let a run off, when it's a pass outside them that breaks the limits.
   claim if succeeds {
@@ -156,10 +157,10 @@ fn run(given: Options) {
 
   // The cards and the list are both of just the passes that it found within the hours.
   claim before card_folder.save(_, search, found, _) { was_found(search, found) }
-  claim before Search.listing(search, found) { was_found(search, found) }
+  claim before listing.text(search, found) { was_found(search, found) }
   claim if succeeds and given.out is not none { card_folder.save returned _ }
   claim if succeeds {
-    any Search.listing(_, _) returned listing { io.printed() == listing.bytes }
+    any listing.text(_, _) returned list { io.printed() == list.bytes }
   }
 
   search = given.search(read_orbit(given), read_skyline(given.skyline.path(), given.skyline.text()))
@@ -178,7 +179,7 @@ fn run(given: Options) {
     }
   }
 
-  io.write_stdout(search.listing(found)) catch e {
+  io.write_stdout(listing.text(search, found)) catch e {
     fail Failure.not_written("the list is incomplete: {e}")
   }
 }

@@ -4,7 +4,7 @@ import ./earth
 import ./hours { Hours }
 import ./local_time { ZonedTime }
 import ./orbit { Circle, Orbit }
-import ./schedule { Search }
+import ./search { Search }
 import ./sky { Sky }
 import ./skyline { Skyline }
 

@@ -1,17 +1,19 @@
+import ./hours { Hours }
+import ./local_time { Zone }
 import ./sample_sets { kipepeo, kipepeo_epoch }
-import ./samples { clear_pass, equatorial_sky, sky_of_set }
+import ./samples { sky_of_set }
 
-fn list_of(set: Str, from: Int, seconds: Int, open: Hours? = none) -> Text {
+fn list_of(set: Str, from: Int, seconds: Int, daily_hours: Hours? = none) -> Text {
   search = Search {
     sky: sky_of_set(set),
     zone: Zone { offset: 0 },
     from,
     to: from + seconds,
-    hours: open,
+    hours: daily_hours,
     required: 120,
   }
 
-  search.listing(search.find_passes())
+  text(search, search.find_passes())
 }
 
 test "a set's list begins with its satellite and its epoch, even when nothing rises" {
@@ -48,39 +50,4 @@ test "the list names its hours after the count, and before the passes that may b
   list = list_of(kipepeo, from, seconds, Hours.read("00:00-24:00"))
   expect list.contains(line)
   expect list == list_of(kipepeo, from, seconds).replace(before, before + line)
-}
-
-// The satellite is up from `rise` to `set`, in seconds from midnight.
-fn is_kept(open: Str, rise: Int, set: Int, from: Int = 0, to: Int = 1000) -> Bool {
-  search = Search {
-    sky: equatorial_sky("0,0,"),
-    zone: Zone { offset: 0 },
-    from,
-    to,
-    hours: Hours.read(open) else panic("the hours are valid"),
-    required: 1,
-  }
-
-  found: List<Pass> = [clear_pass(rise, set)]
-  expect rise < to and from < set
-  kept = search.keep_to_hours(found)
-  expect kept == found or kept.is_empty()
-  kept == found
-}
-
-test "a pass with one second in the hours is kept whole, and one that only touches them isn't" {
-  expect is_kept("00:05-00:10", 100, 301) and not is_kept("00:05-00:10", 100, 300)
-  expect is_kept("00:05-00:10", 599, 800) and not is_kept("00:05-00:10", 600, 800)
-}
-
-test "a pass that outlasts the hours, or the gap between them, is kept once" {
-  expect is_kept(each("00:05-00:10", "00:10-00:05"), 100, 800)
-  expect is_kept("00:05-00:10", 700, 200_000, to: 200_000)
-}
-
-test "hours before the search begins, or after it ends, don't count" {
-  expect is_kept("00:05-00:10", 100, 800, from: 599)
-  expect not is_kept("00:05-00:10", 100, 800, from: 600)
-  expect is_kept("00:05-00:10", 100, 800, to: 301)
-  expect not is_kept("00:05-00:10", 100, 800, to: 300)
 }
