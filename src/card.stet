@@ -2,7 +2,7 @@
 import markup
 import vectors { vec2 }
 import ./disc
-import ./drawing { circle, group, path, rectangle, text }
+import ./drawing { group, path, rectangle, text }
 import ./ground_map
 import ./local_time { Zone, ZonedTime, is_in_calendar }
 import ./orbit { Orbit }
@@ -156,7 +156,7 @@ fn draw_key(pass: Pass) -> Html {
     text("small", vec2(blocked_x + track_length + 4.0, words_y), "blocked"),
     rectangle("buildings", vec2(skyline_x, -6.0), vec2(18.0, 12.0)),
     text("small", vec2(skyline_x + 24.0, words_y), "skyline"),
-    circle("clear-mark", vec2(mark_x, 0.0), 4.0),
+    drawing.circle("clear-mark", vec2(mark_x, 0.0), 4.0),
     text("small", vec2(mark_x + 9.0, words_y), spacing),
     text(
       "small quiet end",
@@ -216,11 +216,11 @@ fn draw_small_print(search: Search, top: F64) -> (Html, F64) {
 fn small_print(search: Search) -> Text {
   sky = search.sky
   source = match sky.orbit {
-    :circle(orbit) => {
-      epoch = ZonedTime { second: orbit.epoch, zone: search.zone }
-      "Orbit {orbit.altitude_km} km, inclination {orbit.inclination}°, node {orbit.node}°, phase {orbit.phase}° at {epoch}"
+    :circle(circle) => {
+      epoch = ZonedTime { second: circle.epoch, zone: search.zone }
+      "Orbit {circle.altitude_km} km, inclination {circle.inclination}°, node {circle.node}°, phase {circle.phase}° at {epoch}"
     }
-    :elements(satellite) => "Elements of {satellite.epoch_in(search.zone)}"
+    :elements(followed) => "Elements of {followed.epoch_in(search.zone)}"
   }
 
   north = if sky.declination == 0.0 {

@@ -1,5 +1,5 @@
 import ./earth
-import ./orbit { Circle, Orbit }
+import ./orbit { Circle }
 import ./sample_sets { kipepeo, kipepeo_epoch }
 import ./samples { equatorial, equatorial_sky, library, name_from, pass_at_zero, sky_of_set }
 import ./shapes { headlines }
@@ -164,10 +164,9 @@ test "clear is greenish and blocked is reddish, all over the card" {
 test "the small print says which north the bearings go by" {
   (declination, north) = each((0.0, "from true north"), (-7.5, "by compass, declination -7.5°"))
   flat = equatorial_sky("0,0,")
-  orbit =
-    Orbit.circle(Circle { altitude_km: 600.0, inclination: 2.0, node: 100.0, phase: 1.0, epoch: 0 })
+  circle = Circle { altitude_km: 600.0, inclination: 2.0, node: 100.0, phase: 1.0, epoch: 0 }
   station = earth.Station(earth.Place { latitude: -1.5, longitude: 3.0 }, 0.0)
-  svg = card_at_zero(Sky { ..flat, orbit, station, declination })
+  svg = card_at_zero(Sky { ..flat, orbit: :circle(circle), station, declination })
   expect shapes.find(svg, "text", "small").last()?.words
     == "Orbit 600 km, inclination 2°, node 100°, phase 1° at 1970-01-01T03:00:00+03:00. Seen from -1.5°, 3°. Bearings are {north}."
 }

@@ -3,7 +3,7 @@
 import markup
 import vectors { vec2 }
 import ./atlas
-import ./drawing { Point, circle, path, polar, text }
+import ./drawing { Point, path, polar, text }
 import ./earth { Place, Station }
 import ./labels { Labels }
 import ./local_time { Zone }
@@ -27,15 +27,15 @@ pub fn draw(sky: Sky, pass: Pass, zone: Zone) -> Html {
   view = Projection { station: sky.station, pixels_per_degree: horizon_radius / reach(sky, pass) }
   course = Track(pass, zone, second => view.point_at(place_below(sky, second)))
   ground = Html.join([
-    circle("sea", middle, radius),
+    drawing.circle("sea", middle, radius),
     path("land", view.shores()),
     path("grid", view.grid()),
   ])
-  edge = circle("", middle, radius)
+  edge = drawing.circle("", middle, radius)
   Html.join([
     "<clipPath id='map-edge'>{edge}</clipPath><g clip-path='url(#map-edge)'>{ground}</g>\n",
-    circle("rim", middle, radius),
-    if sky.orbit is :circle(_) { circle("horizon", middle, horizon_radius) } else { "" },
+    drawing.circle("rim", middle, radius),
+    if sky.orbit is :circle(_) { drawing.circle("horizon", middle, horizon_radius) } else { "" },
     course.draw(2.6),
     draw_names(view, course),
     draw_station(middle),
@@ -50,7 +50,7 @@ fn degrees_away(sky: Sky, second: Int) -> F64 { sky.station.route_to(place_below
 // Returns how many degrees from the station the track goes. An oval orbit's can be furthest in the
 // middle of the pass.
 fn reach(sky: Sky, pass: Pass) -> F64 {
-  if sky.orbit is :circle(orbit) { return orbit.reach() }
+  if sky.orbit is :circle(circle) { return circle.reach() }
 
   var furthest = 0.0
   for second in pass.rise..=pass.set { furthest = max(furthest, degrees_away(sky, second)) }
@@ -162,7 +162,7 @@ fn draw_names(view: Projection, course: Track) -> Html {
     gap = if at.length() < 4.0 { 7.0 } else { 4.0 }
     sides = [vec2(gap, 0.0), vec2(-gap, 0.0), vec2(0.0, -gap), vec2(0.0, gap)]
     if names.try_add("town", town.name, at, sides) {
-      dots.push(circle("town", at, 1.8))
+      dots.push(drawing.circle("town", at, 1.8))
       names.avoid(at, 2.0)
     }
   }
@@ -181,9 +181,9 @@ fn rough_km(degrees: F64) -> F64 {
 fn draw_caption(sky: Sky, pass: Pass) -> Html {
   // A real satellite's height changes, so no one ring shows where it rises and sets.
   ends = match sky.orbit {
-    :circle(orbit) => Html.join([
+    :circle(circle) => Html.join([
       path("horizon", [[vec2(0.0, 40.0), vec2(21.0, 40.0)]]),
-      text("small", vec2(28.0, 44.0), "rise and set, {rough_km(orbit.reach())} km out"),
+      text("small", vec2(28.0, 44.0), "rise and set, {rough_km(circle.reach())} km out"),
     ])
     :elements(_) => Html.join([
       text(

@@ -13,7 +13,7 @@ pub type Orbit = circle(Circle) | elements(Satellite)
 pub fn Orbit.position_at(self, second: Int) -> Vec3<F64> {
   match self {
     :circle(circle) => circle.position_at(second)
-    :elements(satellite) => satellite.position_at(second)
+    :elements(followed) => followed.position_at(second)
   }
 }
 

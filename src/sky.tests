@@ -60,13 +60,8 @@ test "a mast blocks just the second in which it hides the satellite, however thi
 ) {
   // The satellite goes either way round, and `miss` says how far from overhead.
   flat = equatorial_sky("0,0,")
-  orbit = Orbit.circle(Circle {
-    ..equatorial,
-    inclination: F64(tilt),
-    node: equatorial.node + F64(miss) + 0.5,
-  })
-
-  open = Sky { ..flat, orbit, declination: F64(declination) }
+  circle = Circle { ..equatorial, inclination: F64(tilt), node: equatorial.node + F64(miss) + 0.5 }
+  open = Sky { ..flat, orbit: :circle(circle), declination: F64(declination) }
 
   look = look_within(open, second, F64(tenths) / 10.0)
   top = look.elevation + if is_taller { 0.05 } else { -0.05 }
