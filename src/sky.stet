@@ -1,4 +1,5 @@
 // The satellite as it's seen from the station.
+import vectors { Vec3 }
 import ./earth { Look, Station }
 import ./orbit { Orbit }
 import ./passes { Pass, Sight }
@@ -13,13 +14,15 @@ pub data Sky {
 
 // What hides the satellite in one second.
 type Obstacle =
-  | outline(Look)         // It's on or below the skyline, in this direction, as the second begins.
+  | outline               // It's on or below the skyline as the second begins.
   | corners(List<Text?>)  // It slips behind corners with these names, and is out again by the next.
   | zenith                // It's at the zenith or crosses it, under a reading of 90 degrees.
 
 // The bearing is as the compass shows it, like those of the skyline.
-pub fn Sky.look_at(self, second: Int) -> Look {
-  look = @station.look_at(@orbit.position_at(second))
+pub fn Sky.look_at(self, second: Int) -> Look { @look_towards(@orbit.position_at(second)) }
+
+fn Sky.look_towards(self, position: Vec3<F64>) -> Look {
+  look = @station.look_at(position)
   Look { ..look, bearing: (look.bearing - @declination).floor_mod(360.0) }
 }
 
@@ -55,8 +58,9 @@ pub fn Sky.sight_at(self, second: Int) -> Sight {
 
   claim (result != :below_horizon) == @station.is_above_horizon(@orbit.position_at(second))
 
-  if not @station.is_above_horizon(@orbit.position_at(second)) { return :below_horizon }
-  if @obstacle_in(second) is none { :clear } else { :blocked }
+  position = @orbit.position_at(second)
+  if not @station.is_above_horizon(position) { return :below_horizon }
+  if @obstacle_in(second, @look_towards(position)) is none { :clear } else { :blocked }
 }
 
 // Nothing hides the satellite at the instant when this second begins.
@@ -74,13 +78,12 @@ spec fn Sky.passes_a_corner(self, second: Int) -> Bool {
   not @skyline.passed_behind(@look_at(second), @look_at(second + 1)).is_empty()
 }
 
-// This alone decides what hides the satellite in a second of a pass.
-fn Sky.obstacle_in(self, second: Int) -> Obstacle? {
-  // A second is judged by where the satellite is as it begins. At the zenith, the bearing means
-  // nothing.
-  look = @look_at(second)
+// This alone decides what hides the satellite in a second of a pass. `look` is where it is as that
+// second begins.
+fn Sky.obstacle_in(self, second: Int, look: Look) -> Obstacle? {
+  // At the zenith, the bearing means nothing.
   if look.is_at_zenith() { return @overhead() }
-  if not @clears_outline(look) { return :outline(look) }
+  if not @clears_outline(look) { return :outline }
 
   // Whatever it has reached when the next second begins counts against that one.
   next = @look_at(second + 1)
@@ -100,15 +103,15 @@ fn Sky.clears_outline(self, look: Look) -> Bool {
   look.elevation > @skyline.elevation_at(look.bearing)
 }
 
-// Returns the name, if any, of each thing that blocks this second of a pass, in the order that the
-// satellite meets them.
+// Returns the name, if any, of each thing that blocks this second of a pass.
 pub fn Sky.hidden_by(self, second: Int) -> List<Text?> {
-  obstacle = @obstacle_in(second) else return []
+  look = @look_at(second)
+  obstacle = @obstacle_in(second, look) else return []
   overhead = @skyline.names_at_zenith
   match obstacle {
     :zenith => overhead
     :corners(names) => names
-    :outline(look) => {
+    :outline => {
       var names: List<Text?> = [@skyline.name_at(look.bearing)]
       if overhead.is_empty() { return names }
 
