@@ -35,8 +35,8 @@ None.
 - Elevations are from 0 to 90, so a skyline can't dip below the level horizon.
 - A lone carriage return in a quoted cell counts as running onto another line.
 - On a bearing that several readings share, a card gives the name of the tallest, if it has one.
-- If a wall hides the satellite just before or after it crosses the zenith, a reading of 90° adds its
-  name to that blocked stretch, but no second.
+- If a wall hides the satellite just before or after it crosses the zenith, a reading of 90° adds
+  its name to that blocked stretch, but no second.
 
 **Element sets**
 - A file of sets is UTF-8. A control character in a name is shown as �.
