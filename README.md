@@ -132,8 +132,9 @@ That prints:
   fails or puts it under 100 km, between the epoch and either end of the search, or during a pass.
 
 ## Searching only some hours of each day
-If you can only use the antenna at certain times, add `--hours 08:00-18:00` to either command.
-`--start` and `--span` still say when the search begins and ends.
+If you can only use the antenna at certain times, add `--hours 08:00-18:00` to either command, with
+`--replace` if the folder already has cards. `--start` and `--span` still say when the search begins
+and ends.
 
 - The hours are in the offset of `--start`. They include the first time, and stop just before the
   second. If the second is the earlier, they run overnight, as in `19:30-06:15`.
@@ -180,7 +181,8 @@ The proofs take the geometry as given, and stop before anything is turned into w
 - **The geometry** says where the satellite is, how high the skyline is at its bearing, and whether
   it slips behind a corner or crosses the zenith. Lists and cards are compared with a separate
   model in Python, on 209 random surveys, and 151 more are run with and without `--hours`. Those
-  runs also show that good input is accepted, and that no good pass is turned down.
+  runs also check that good input is accepted, and that each pass that the model finds usable gets
+  its card.
 - **SGP4** meets two reference positions, 3 and 10 days from their epochs, to the metre that they
   were given to. It meets eight from the 2006 paper to a centimetre, but those were written down
   from memory, and are within a day of their epochs. It agrees with a second SGP4 in Python for 30
